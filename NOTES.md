@@ -1,0 +1,14 @@
+# Notes
+
+## Open questions
+- **Which columns does a removal in a join apply to?** The spec doesn't say. The visitor chooses one of the columns that the join edits, or all of them. There's no registry of columns, so nothing removes an entity from every column at once.
+- **What if a join fails partway?** The removals that were requested so far still take effect, just as the edits that were made so far stay.
+- **Can a column be in two groups?** No, since each group would need the column in an order of its own.
+
+## Rules that must always hold
+1. An entity's value is the last one that I stored for it, whatever happens to other entities.
+2. A column never has holes: it has one value for each of its entities, side by side.
+3. A group's front section holds exactly the entities that are in both columns, in the same order in both.
+4. A join visits every entity that has all the required properties and none of the excluded ones, once, with its own values, and visits no other.
+5. A join is driven by its smallest required column.
+6. A removal that I request during a join takes effect after the join, and doesn't change what the join visits.
