@@ -1,0 +1,37 @@
+// A sparse set: a packed list of entities, and a table that finds each one's place in it.
+import ./place_table { Entity, Place, PlaceTable, max_places }
+
+pub type EntitySet { pub readonly entities: List<Entity>, places: PlaceTable }
+  // The list and the table are each other's inverse, so there's no hole and no entity is repeated.
+  claim @entities.size <= max_places
+  claim every place in 0..@entities.size { @places.get(@entities[place]) == place }
+  claim every entity: Entity {
+    if @places.get(entity) is some(place) { place < @entities.size and @entities[place] == entity }
+  }
+
+pub fn EntitySet.new() -> EntitySet {
+  claim result.entities.is_empty()
+
+  EntitySet { entities: [], places: PlaceTable.new() }
+}
+
+pub fn EntitySet.place_of(self, entity: Entity) -> Place? { @places.get(entity) }
+
+pub fn EntitySet.has(self, entity: Entity) -> Bool { @place_of(entity) is not none }
+
+pub fn EntitySet.push(edit self, entity: Entity) {
+  require not @has(entity), @entities.size < max_places
+  claim @entities == old @entities + [entity]
+
+  @places.set(entity, @entities.size)
+  @entities.push(entity)
+}
+
+// Removes the entity at a place, and moves the last entity into the gap.
+pub fn EntitySet.swap_remove(edit self, place: Size) {
+  require place < @entities.size
+
+  removed = @entities.swap_remove(place)
+  @places.unset(removed)
+  if place < @entities.size { @places.set(@entities[place], place) }
+}
