@@ -2,7 +2,7 @@
 
 pub module
 
-part column
+part column, filter, join
 
 import ./sparse/place_table
 

@@ -16,3 +16,30 @@ pub fn expect_holds(column: Column<u8>, model: Model) {
     expect column.get(entity) == model.get(entity) and column.has(entity) == model.has(entity)
   }
 }
+
+// The values to store, in order. An entity may come up more than once.
+pub type Entries = List<(Pick, u8)>
+
+pub fn column_of(entries: Entries) -> Column<u8> {
+  var column = Column<u8>.new()
+  for (pick, value) in entries { column.insert(cast[pick], value) }
+  column
+}
+
+pub fn model_of(entries: Entries) -> Model {
+  Map.of(entries, ((pick, value)) => (cast[pick], value))
+}
+
+// Returns a column of these entities, in this order, where each one's value is its own number.
+pub fn numbered(entities: [Entity]) -> Column<Int> {
+  var column = Column<Int>.new()
+  for entity in entities { column.insert(entity, Int(entity)) }
+  column
+}
+
+// The plain version of a join, which tries every entity, from the lowest up.
+pub fn plain_matches(required: [Model], excluded: [Model]) -> List<Entity> {
+  cast.filter(entity => {
+    required.all(model => model.has(entity)) and excluded.all(model => not model.has(entity))
+  })
+}

@@ -1,0 +1,28 @@
+part of columns
+
+// Narrows a join by any number of columns whose values the visitor isn't given, as in
+// `having(enemies).without(frozen)`. It borrows them, so they can't change while it's in use.
+pub type Filter { required: List<read EntitySet> = [], excluded: List<read EntitySet> = [] }
+
+// Returns a filter that allows every entity.
+pub fn Filter.new() -> Filter { Filter {} }
+
+// Returns a filter that allows only the entities in a column.
+pub fn having<T: Owned>(column: Column<T>) -> Filter { Filter.new().having(column) }
+
+// Returns a filter that allows only the entities that aren't in a column.
+pub fn without<T: Owned>(column: Column<T>) -> Filter { Filter.new().without(column) }
+
+pub fn Filter.having<T: Owned>(take self, column: Column<T>) -> Filter {
+  @required.push(column.index)
+  self
+}
+
+pub fn Filter.without<T: Owned>(take self, column: Column<T>) -> Filter {
+  @excluded.push(column.index)
+  self
+}
+
+pub fn Filter.allows(self, entity: Entity) -> Bool {
+  @required.all(set => set.has(entity)) and not @excluded.any(set => set.has(entity))
+}
