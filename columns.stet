@@ -2,7 +2,7 @@
 
 pub module
 
-part column, filter, join
+part column, filter, join, removals, update
 
 import ./sparse/place_table
 

@@ -1,0 +1,69 @@
+// Joins that edit their columns. They visit the same entities as those in join.stet, and then make
+// the removals that were requested, even if a visit has failed.
+
+part of columns
+
+// Like join, but the visitor may change the value and request removals.
+pub fn update<A: Owned, E>(
+  edit column: Column<A>,
+  filter: Filter = Filter {},
+  visit: fn(Entity, edit A, edit Removals) fails E,
+) fails E {
+  var removals = Removals {}
+  failure = failure_of(() => each_match([column.index], filter, (entity, places) => {
+    visit(entity, edit column.packed[places[0]], edit removals)
+  }))
+
+  removals.apply(edit column)
+  if take failure is some(e) { fail e }
+}
+
+// Like join2, but the visitor may change the values and request removals.
+pub fn update2<A: Owned, B: Owned, E>(
+  edit first: Column<A>,
+  edit second: Column<B>,
+  filter: Filter = Filter {},
+  visit: fn(Entity, edit A, edit B, edit Removals2) fails E,
+) fails E {
+  var removals = Removals2 {}
+  failure = failure_of(() => each_match([first.index, second.index], filter, (entity, places) => {
+    visit(entity, edit first.packed[places[0]], edit second.packed[places[1]], edit removals)
+  }))
+
+  removals.first.apply(edit first)
+  removals.second.apply(edit second)
+  if take failure is some(e) { fail e }
+}
+
+// Like join3, but the visitor may change the values and request removals.
+pub fn update3<A: Owned, B: Owned, C: Owned, E>(
+  edit first: Column<A>,
+  edit second: Column<B>,
+  edit third: Column<C>,
+  filter: Filter = Filter {},
+  visit: fn(Entity, edit A, edit B, edit C, edit Removals3) fails E,
+) fails E {
+  var removals = Removals3 {}
+  failure = failure_of(() => {
+    each_match([first.index, second.index, third.index], filter, (entity, [a, b, c]) => {
+      visit(
+        entity,
+        edit first.packed[a],
+        edit second.packed[b],
+        edit third.packed[c],
+        edit removals,
+      )
+    })
+  })
+
+  removals.first.apply(edit first)
+  removals.second.apply(edit second)
+  removals.third.apply(edit third)
+  if take failure is some(e) { fail e }
+}
+
+// Runs a caller's code and returns its failure, so that we can finish up before passing it on.
+fn failure_of<E>(work: fn() fails E) -> E? {
+  work() catch e { return some(e) }
+  none
+}
