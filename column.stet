@@ -66,6 +66,22 @@ pub fn Column.clear(edit self) {
   self = Column.new()
 }
 
+// Moves an entity and its value to a place, by swapping with the one that's there.
+fn Column.move_to(edit self, entity: Entity, place: Size) {
+  require @has(entity), place < @size()
+  claim @agrees_with(old self)
+
+  current = @index.place_of(entity) else panic("the column has the entity")
+  if current == place { return }
+  @index.swap(current, place)
+  @packed.swap(current, place)
+}
+
+// Whether two columns give every entity the same value, in whatever order they keep them.
+pub spec fn Column.agrees_with(self, before: Column<T>) -> Bool {
+  every entity: Entity { identical(@get(entity), before.get(entity)) }
+}
+
 // Whether two columns give every entity the same value, apart from one entity.
 pub spec fn Column.agrees_except(self, before: Column<T>, changed: Entity) -> Bool {
   every entity: Entity {

@@ -2,7 +2,7 @@
 
 pub module
 
-part column, filter, join, removals, update
+part column, filter, join, removals, update, group
 
 import ./sparse/place_table
 

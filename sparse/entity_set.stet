@@ -35,3 +35,11 @@ pub fn EntitySet.swap_remove(edit self, place: Size) {
   @places.unset(removed)
   if place < @entities.size { @places.set(@entities[place], place) }
 }
+
+pub fn EntitySet.swap(edit self, a: Size, b: Size) {
+  require a < @entities.size, b < @entities.size
+
+  @entities.swap(a, b)
+  @places.set(@entities[a], a)
+  @places.set(@entities[b], b)
+}

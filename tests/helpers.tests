@@ -1,4 +1,4 @@
-import columns { Column, Entity }
+import columns { Column, Entity, Group }
 
 // Generated steps choose among a few entities, so that they often name the same one. These are on
 // both sides of the edges of the index's pages.
@@ -42,4 +42,15 @@ pub fn plain_matches(required: [Model], excluded: [Model]) -> List<Entity> {
   cast.filter(entity => {
     required.all(model => model.has(entity)) and excluded.all(model => not model.has(entity))
   })
+}
+
+pub fn expect_group_holds(group: Group<u8, u8>, first: Model, second: Model) {
+  expect_holds(group.first, first)
+  expect_holds(group.second, second)
+
+  both = plain_matches([first, second], [])
+  expect group.front_size == both.size and group.entities().sorted() == both
+  expect group.first.entities()[..both.size] == group.entities()
+  expect group.second.entities()[..both.size] == group.entities()
+  expect cast.filter(entity => group.has(entity)) == both
 }
