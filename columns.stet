@@ -2,7 +2,7 @@
 
 pub module
 
-part column, filter, join, removals, update, group
+part column, filter, join, removals, update, group, group_join
 
 import ./sparse/place_table
 
