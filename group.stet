@@ -146,8 +146,14 @@ fn gather_front<A: Owned, B: Owned>(edit first: Column<A>, edit second: Column<B
 }
 
 fn gather_along<T: Owned, U: Owned>(edit driver: Column<T>, edit partner: Column<U>) -> Size {
+  // Columns that a group has lent usually come back with their front intact.
   var front_size = 0
-  for place in 0..driver.size() {
+  while front_size < min(driver.size(), partner.size())
+      and driver.entities()[front_size] == partner.entities()[front_size] {
+    front_size += 1
+  }
+
+  for place in front_size..driver.size() {
     entity = driver.entities()[place]
     if partner.has(entity) {
       driver.move_to(entity, front_size)

@@ -42,8 +42,8 @@ fn each_match<n, E>(sets: [read EntitySet; n], filter: Filter, visit: fn(Entity,
     fails E {
   require n > 0
 
-  for entity in smallest(smallest(sets[0].entities, sets), filter.required) {
-    places = places_in(sets, entity) else continue
+  for place, entity in smallest(smallest(sets[0].entities, sets), filter.required) {
+    places = places_in(sets, entity, place) else continue
     if filter.allows(entity) { visit(entity, places) }
   }
 }
@@ -61,9 +61,14 @@ fn smallest(entities: [Entity], sets: [read EntitySet]) -> [Entity] {
   shortest
 }
 
-// Returns an entity's place in each set, or none if a set doesn't have it.
-fn places_in<n>(sets: [read EntitySet; n], entity: Entity) -> [Size; n]? {
+// Returns an entity's place in each set, or none if a set doesn't have it. Trying its place in
+// the driver first saves a lookup in the driver itself, and in a column that's grouped with it.
+fn places_in<n>(sets: [read EntitySet; n], entity: Entity, guess: Size) -> [Size; n]? {
   var places: [Size; n] = [0; n]
-  for at in 0..n { places[at] = try sets[at].place_of(entity) }
+  for at in 0..n {
+    set = sets[at]
+    places[at] = if set.entities.get(guess) == entity { guess } else { try set.place_of(entity) }
+  }
+
   places
 }
