@@ -146,14 +146,28 @@ fn gather_front<A: Owned, B: Owned>(edit first: Column<A>, edit second: Column<B
 }
 
 fn gather_along<T: Owned, U: Owned>(edit driver: Column<T>, edit partner: Column<U>) -> Size {
+  claim fronts_match(driver.index, partner.index, result)
+  claim every place in result..driver.size() { not partner.index.has(driver.index.entities[place]) }
+  claim driver.agrees_with(old driver) and partner.agrees_with(old partner)
+
   // Columns that a group has lent usually come back with their front intact.
   var front_size = 0
   while front_size < min(driver.size(), partner.size())
       and driver.entities()[front_size] == partner.entities()[front_size] {
+    invariant fronts_match(driver.index, partner.index, front_size)
+
     front_size += 1
   }
 
   for place in front_size..driver.size() {
+    invariant front_size <= place and driver.size() == (old driver).size()
+    invariant fronts_match(driver.index, partner.index, front_size)
+    invariant every passed in front_size..place {
+      not partner.index.has(driver.index.entities[passed])
+    }
+
+    invariant driver.agrees_with(old driver) and partner.agrees_with(old partner)
+
     entity = driver.entities()[place]
     if partner.has(entity) {
       driver.move_to(entity, front_size)
