@@ -12,3 +12,9 @@
 4. A join visits every entity that has all the required properties and none of the excluded ones, once, with its own values, and visits no other.
 5. A join is driven by its smallest required column.
 6. A removal that I request during a join takes effect after the join, and doesn't change what the join visits.
+
+## Other rules
+- If required columns tie for smallest, the one that's named first drives the join, and a filter's come last.
+- A group's join is driven by its front section, unless the filter requires a column that's smaller than that.
+- A new entity goes at the end of its column, and replacing a value doesn't move it. In a group, completing or breaking a pair reorders both columns.
+- Requesting a removal twice, or for an entity that the column doesn't have, does nothing more.
