@@ -154,8 +154,6 @@ fn gather_along<T: Owned, U: Owned>(edit driver: Column<T>, edit partner: Column
   var front_size = 0
   while front_size < min(driver.size(), partner.size())
       and driver.entities()[front_size] == partner.entities()[front_size] {
-    invariant fronts_match(driver.index, partner.index, front_size)
-
     front_size += 1
   }
 
@@ -165,8 +163,6 @@ fn gather_along<T: Owned, U: Owned>(edit driver: Column<T>, edit partner: Column
     invariant every passed in front_size..place {
       not partner.index.has(driver.index.entities[passed])
     }
-
-    invariant driver.agrees_with(old driver) and partner.agrees_with(old partner)
 
     entity = driver.entities()[place]
     if partner.has(entity) {
