@@ -57,7 +57,9 @@ Each can take a filter before the visitor, which requires or excludes any number
 
 A join walks its smallest required column, counting the filter's, and visits the matches in that column's order. If the visitor fails, the join stops and passes the failure on.
 
-An update's visitor also gets `edit removals`. `removals.request(entity)` removes any entity from all the columns that the update edits. With two or three, `removals.first.request(entity)` removes it from just that one, as do `second` and `third`. Removals take effect when the join ends, even by a failure, so an entity is still visited after its removal has been requested. A visitor can change columns that aren't part of the join directly, but not those in the filter.
+An update's visitor also gets `edit removals`. `removals.request(entity)` removes any entity from all the columns that the update edits. With two or three, `removals.first.request(entity)` removes it from just that one, as do `second` and `third`. Removals take effect when the join ends, even by a failure, so an entity is still visited after its removal has been requested.
+
+A visitor can directly change a column that isn't part of the join. The compiler refuses one that changes a filter's column, or that names a column that's being updated. To read other entities' values there, copy the column first.
 
 ## Groups
 A group owns two columns. The entities that are in both come first in each, in the same order, so the group's joins find their values without any lookups.
