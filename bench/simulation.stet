@@ -1,0 +1,151 @@
+// Runs a whole simulation as an ordinary caller would write it. It prints a summary of the final
+// world, which depends on the order of every join, so two builds can be compared by their output.
+import columns { Column, Entity, Group, join, join3, update2, without }
+import random
+
+data Vector { x: F32, y: F32 }
+
+// Whether a new entity takes the number of one that was removed, or one that's never been used.
+type Numbering = reused | fresh
+
+const time_step: F32 = 0.016
+const full_health: F32 = 100
+
+type World {
+  motion: Group<Vector, Vector> = Group.new(),
+  health: Column<F32> = Column.new(),
+  team: Column<u8> = Column.new(),
+  armor: Column<F32> = Column.new(),
+  burning: Column<F32> = Column.new(),
+  frozen: Column<()> = Column.new(),
+  wind: Column<Vector> = Column.new(),
+  live: List<Entity> = [],
+  freed: List<Entity> = [],
+  next_number: Entity = 0,
+  rng: random.Rng = random.new(1),
+  // What the frames have read.
+  total: F64 = 0,
+}
+
+fn World.draw_vector(edit self) -> Vector {
+  (x, y) = @rng.float32_pair()
+  Vector { x, y }
+}
+
+fn World.add_entity(edit self) {
+  entity = @freed.pop() else replace(edit @next_number, @next_number + 1)
+  @live.push(entity)
+  @motion.insert_first(entity, @draw_vector())
+  if @rng.chance(0.75) { @motion.insert_second(entity, @draw_vector()) }
+  if @rng.chance(0.6) { @health.insert(entity, full_health) }
+  if @rng.chance(0.5) { @team.insert(entity, u8(entity % 4)) }
+  if @rng.chance(0.3) { @armor.insert(entity, 0.25) }
+  if @rng.chance(0.05) { @burning.insert(entity, 2) }
+  if @rng.chance(0.05) { @frozen.insert(entity, ()) }
+  if @rng.chance(0.01) { @wind.insert(entity, @draw_vector()) }
+}
+
+fn World.remove_entity(edit self, entity: Entity) {
+  @motion.remove(entity)
+  @health.remove(entity)
+  @team.remove(entity)
+  @armor.remove(entity)
+  @burning.remove(entity)
+  @frozen.remove(entity)
+  @wind.remove(entity)
+}
+
+fn World.move_entities(edit self) {
+  @motion.update(without(@frozen), (_, edit position, speed, _) => {
+    position.x += speed.x * time_step
+    position.y += speed.y * time_step
+  })
+}
+
+fn World.heal(edit self) {
+  update2(edit @health, edit @armor, without(@burning), (_, edit health, armor, _) => {
+    health += armor * time_step
+  })
+}
+
+fn World.burn(edit self) {
+  update2(edit @health, edit @burning, (entity, edit health, damage, edit removals) => {
+    health -= damage
+    if health <= 0 { removals.first.request(entity) }
+  })
+}
+
+fn World.survey(edit self) {
+  var total: F32 = 0
+  join3(@motion.first, @health, @team, (_, position, health, team) => {
+    total += position.x + position.y + health * F32(team)
+  })
+
+  @total += total
+}
+
+fn World.blow(edit self) {
+  @motion.edit_columns((_, edit speeds) => {
+    update2(edit speeds, edit @wind, (_, edit speed, wind, _) => {
+      speed.x += wind.x * time_step
+      speed.y += wind.y * time_step
+    })
+  })
+}
+
+fn World.look_up(edit self) {
+  var total: F32 = 0
+  for _ in 0..@live.size / 20 {
+    entity = @live[@rng.below(@live.size)]
+    if @motion.first.get(entity) is some(position) { total += position.x }
+    if @health.get(entity) is some(health) { total += health }
+  }
+
+  @total += total
+}
+
+fn World.replace_entities(edit self, numbering: Numbering) {
+  count = @live.size / 100
+  for _ in 0..count {
+    entity = @live.swap_remove(@rng.below(@live.size))
+    @remove_entity(entity)
+    if numbering is :reused { @freed.push(entity) }
+  }
+
+  for _ in 0..count { @add_entity() }
+}
+
+fn World.summary(self) -> Text {
+  var order: u64 = 0
+  join(@motion.first, (entity, _) => order = order *% 31 +% u64(entity))
+  "{@motion.front_size} moving, {@health.size()} with health, total {@total}, order {order}"
+}
+
+fn simulate_world(entities: Entity, frames: Size, numbering: Numbering) -> Text {
+  var world = World {}
+  for _ in 0..entities { world.add_entity() }
+  for _ in 0..frames {
+    world.move_entities()
+    world.heal()
+    world.burn()
+    world.survey()
+    world.blow()
+    world.look_up()
+    world.replace_entities(numbering)
+  }
+
+  world.summary()
+}
+
+fn main() -> u8 {
+  if Env.args() is [first, second, third]
+      and Entity.of(first.to_int() else -1) is some(entities)
+      and Size.of(second.to_int() else -1) is some(frames)
+      and Numbering.from_name(third.utf8_lossy()) is some(numbering) {
+    Console.print(simulate_world(entities, frames, numbering))
+    return 0
+  }
+
+  Log.line("usage: simulation ENTITIES FRAMES reused|fresh")
+  2
+}
