@@ -6,11 +6,11 @@ import ./sparse/entity_set { EntitySet }
 // do inserts (amortized).
 pub type Column<T: Owned> { index: EntitySet, packed: List<T> }
   // There are no holes: each entity has the value at its place, and each value has an entity.
-  claim @packed.size == @index.entities.size
+  tested claim @packed.size == @index.entities.size
 
 pub fn Column.new() -> Column<T> {
-  claim result.size() == 0
-  claim every entity: Entity { result.get(entity) is none }
+  tested claim result.size() == 0
+  tested claim every entity: Entity { result.get(entity) is none }
 
   Column { index: EntitySet.new(), packed: [] }
 }
@@ -20,7 +20,7 @@ pub fn Column.size(self) -> Size { @packed.size }
 pub fn Column.is_empty(self) -> Bool { @packed.is_empty() }
 
 pub fn Column.has(self, entity: Entity) -> Bool {
-  claim result == (@get(entity) is not none)
+  tested claim result == (@get(entity) is not none)
 
   @index.has(entity)
 }
@@ -36,10 +36,10 @@ pub fn Column.values(self) -> edit [T] { @packed[..] }
 
 // Stores an entity's value, and returns the one that it replaces. A new entity goes at the end.
 pub fn Column.insert(edit self, entity: Entity, take value: T) -> ignorable T? {
-  claim identical(@get(entity), some(old value))
-  claim identical(result, (old self).get(entity))
-  claim @size() == (old self).size() + Int(result is none)
-  claim @agrees_except(old self, entity)
+  tested claim identical(@get(entity), some(old value))
+  tested claim identical(result, (old self).get(entity))
+  tested claim @size() == (old self).size() + Int(result is none)
+  tested claim @agrees_except(old self, entity)
 
   if @index.place_of(entity) is some(place) { return some(replace(edit @packed[place], value)) }
   @index.push(entity)
@@ -49,10 +49,10 @@ pub fn Column.insert(edit self, entity: Entity, take value: T) -> ignorable T? {
 
 // Takes an entity's value out, if it has one. The last value moves into the gap.
 pub fn Column.remove(edit self, entity: Entity) -> ignorable T? {
-  claim @get(entity) is none
-  claim identical(result, (old self).get(entity))
-  claim @size() == (old self).size() - Int(result is not none)
-  claim @agrees_except(old self, entity)
+  tested claim @get(entity) is none
+  tested claim identical(result, (old self).get(entity))
+  tested claim @size() == (old self).size() - Int(result is not none)
+  tested claim @agrees_except(old self, entity)
 
   place = try @index.place_of(entity)
   @index.swap_remove(place)
@@ -61,7 +61,7 @@ pub fn Column.remove(edit self, entity: Entity) -> ignorable T? {
 
 // Removes every value, and frees the column's memory.
 pub fn Column.clear(edit self) {
-  claim @size() == 0
+  tested claim @size() == 0
 
   self = Column.new()
 }
@@ -69,7 +69,7 @@ pub fn Column.clear(edit self) {
 // Moves an entity and its value to a place, by swapping with the one that's there.
 fn Column.move_to(edit self, entity: Entity, place: Size) {
   require @has(entity), place < @size()
-  claim @agrees_with(old self)
+  tested claim @agrees_with(old self)
 
   current = @index.place_of(entity) else panic("the column has the entity")
   if current == place { return }

@@ -50,8 +50,8 @@ fn each_match<n, E>(sets: [read EntitySet; n], filter: Filter, visit: fn(Entity,
 
 // Returns the shortest among a list of entities and some sets' lists. A tie goes to the earliest.
 fn smallest(entities: [Entity], sets: [read EntitySet]) -> [Entity] {
-  claim result.size <= entities.size and sets.all(set => result.size <= set.entities.size)
-  claim result == entities or sets.any(set => result == set.entities)
+  tested claim result.size <= entities.size and sets.all(set => result.size <= set.entities.size)
+  tested claim result == entities or sets.any(set => result == set.entities)
 
   var shortest = entities
   for set in sets {

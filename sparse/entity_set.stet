@@ -3,14 +3,14 @@ import ./place_table { Entity, Place, PlaceTable, max_places }
 
 pub type EntitySet { pub readonly entities: List<Entity>, places: PlaceTable }
   // The list and the table are each other's inverse, so there's no hole and no entity is repeated.
-  claim @entities.size <= max_places
-  claim every place in 0..@entities.size { @places.get(@entities[place]) == place }
-  claim every entity: Entity {
+  tested claim @entities.size <= max_places
+  tested claim every place in 0..@entities.size { @places.get(@entities[place]) == place }
+  tested claim every entity: Entity {
     if @places.get(entity) is some(place) { place < @entities.size and @entities[place] == entity }
   }
 
 pub fn EntitySet.new() -> EntitySet {
-  claim result.entities.is_empty()
+  tested claim result.entities.is_empty()
 
   EntitySet { entities: [], places: PlaceTable.new() }
 }
@@ -21,10 +21,10 @@ pub fn EntitySet.has(self, entity: Entity) -> Bool { @place_of(entity) is not no
 
 pub fn EntitySet.push(edit self, entity: Entity) {
   require not @has(entity), @entities.size < max_places
-  claim @entities == old @entities + [entity]
+  tested claim @entities == old @entities + [entity]
 
-  @places.set(entity, @entities.size)
   @entities.push(entity)
+  @places.add_last(@entities)
 }
 
 // Removes the entity at a place, and moves the last entity into the gap.

@@ -1,51 +1,142 @@
 // The sparse half of a sparse set: a table from an entity's number to its place in a packed list.
+//
+// It has a slot for each number in a window, so a lookup there is one load. The window follows the
+// entities as their numbers move on. The few that are outside it, the strays, are kept in a Map.
+import hint
+import ./window { Window, window_around }
 
 pub type Entity = u32
 
-// The table is split into pages that are made on first use, so that one large entity number doesn't
-// cost a slot for every number below it.
-const page_size = 4096
+// A slot takes two bytes while every place fits in those, and otherwise four. These are what it
+// holds if its entity has no place.
+const narrow_vacant: u16 = 0xffff
+const wide_vacant: u32 = 0xffff_ffff
 
-// What a slot holds if its entity has no place.
-const vacant: u32 = 0xffff_ffff
-
-// A slot can hold any place below the one that means "vacant".
-pub const max_places = Int(vacant)
+pub const max_places = Int(wide_vacant)
 pub type Place = Int where 0 <= it < max_places
 
-type Page = [u32; page_size]
+pub type PlaceTable {
+  window: Window,
+  is_wide: Bool,
+  // These are bytes so that vector code can read them, four at a time.
+  slots: List<u8>,
+  strays: Map<Entity, Place>,
+  // How many more strays may be added before the window is chosen again.
+  patience: Size,
+} where slots.size >= bytes_for(window, is_wide)
 
-pub type PlaceTable { pages: List<Box<Page>?> }
+// The last narrow slot needs two bytes after it.
+fn bytes_for(window: Window, is_wide: Bool) -> Size {
+  if is_wide or window.size == 0 { 4 * Int(window.size) } else { 2 * Int(window.size) + 2 }
+}
 
 pub fn PlaceTable.new() -> PlaceTable {
-  claim every entity: Entity { result.get(entity) is none }
+  tested claim every entity: Entity { result.get(entity) is none }
 
-  PlaceTable { pages: [] }
+  PlaceTable { window: Window {}, is_wide: false, slots: [], strays: Map(), patience: 0 }
 }
 
-pub fn PlaceTable.get(self, entity: Entity) -> Place? {
-  page = try try @pages.get(entity / page_size)
-  slot = page[entity % page_size]
-  if slot == vacant { none } else { Int(slot) }
+// Which slot is an entity's. For a number below the window this wraps, and so is too large.
+inline fn PlaceTable.offset(self, entity: Entity) -> Size { Int(entity -% @window.start) }
+
+inline fn PlaceTable.covers(self, entity: Entity) -> Bool { @offset(entity) < @window.size }
+
+inline fn PlaceTable.can_hold(self, place: Place) -> Bool { @is_wide or place < narrow_vacant }
+
+pub inline fn PlaceTable.get(self, entity: Entity) -> Place? {
+  if not @covers(entity) { return @get_stray(entity) }
+  if @is_wide {
+    slot = @slots.load_le32(4 * @offset(entity))
+    if slot == wide_vacant { none } else { Int(slot) }
+  } else {
+    slot = @slots.load_le16(2 * @offset(entity))
+    if slot == narrow_vacant { none } else { Int(slot) }
+  }
 }
 
-pub fn PlaceTable.set(edit self, entity: Entity, place: Place) {
-  claim @get(entity) == place
-  claim every other: Entity { other == entity or @get(other) == (old self).get(other) }
+// Changes the place of an entity, to one that the table has had before.
+pub inline fn PlaceTable.set(edit self, entity: Entity, place: Place) {
+  require @can_hold(place)
+  tested claim @get(entity) == place
+  tested claim every other: Entity { other == entity or @get(other) == (old self).get(other) }
 
-  @write(entity, u32(place))
+  if not @covers(entity) {
+    @set_stray(entity, place)
+  } else if @is_wide {
+    @slots.store_le32(4 * @offset(entity), u32(place))
+  } else {
+    @slots.store_le16(2 * @offset(entity), u16(place))
+  }
 }
 
-pub fn PlaceTable.unset(edit self, entity: Entity) {
-  claim @get(entity) is none
-  claim every other: Entity { other == entity or @get(other) == (old self).get(other) }
+pub inline fn PlaceTable.unset(edit self, entity: Entity) {
+  tested claim @get(entity) is none
+  tested claim every other: Entity { other == entity or @get(other) == (old self).get(other) }
 
-  @write(entity, vacant)
+  if not @covers(entity) {
+    @unset_stray(entity)
+  } else if @is_wide {
+    @slots.store_le32(4 * @offset(entity), wide_vacant)
+  } else {
+    @slots.store_le16(2 * @offset(entity), narrow_vacant)
+  }
 }
 
-fn PlaceTable.write(edit self, entity: Entity, slot: u32) {
-  number = Int(entity / page_size)
-  if number >= @pages.size { @pages.grow_to(number + 1, none) }
-  if @pages[number] is none { @pages[number] = Box.of([vacant; page_size]) }
-  if edit @pages[number] is some(page) { page[entity % page_size] = slot }
+// Takes in the entity that has just been pushed on the packed list.
+pub inline fn PlaceTable.add_last(edit self, entities: [Entity]) {
+  require 0 < entities.size <= max_places
+
+  place = entities.size - 1
+  entity = entities[place]
+  if @covers(entity) and @can_hold(place) { @set(entity, place) } else { @add_misfit(entities) }
+}
+
+// The rare cases are kept out of line, so that the common ones are small enough to inline.
+
+fn PlaceTable.get_stray(self, entity: Entity) -> Place? {
+  hint.no_inline()
+  @strays.get(entity)
+}
+
+fn PlaceTable.set_stray(edit self, entity: Entity, place: Place) {
+  hint.no_inline()
+  @strays[entity] = place
+}
+
+fn PlaceTable.unset_stray(edit self, entity: Entity) {
+  hint.no_inline()
+  @strays.swap_remove(entity)
+}
+
+fn PlaceTable.add_misfit(edit self, entities: [Entity]) {
+  require 0 < entities.size <= max_places
+
+  hint.no_inline()
+
+  place = entities.size - 1
+  if @patience > 0 and @can_hold(place) {
+    @patience -= 1
+    @strays[entities[place]] = place
+  } else {
+    @rebuild(entities)
+  }
+}
+
+// Starts again from the packed list, with a new window.
+fn PlaceTable.rebuild(edit self, entities: [Entity]) {
+  require 0 < entities.size <= max_places
+
+  window = window_around(entities)
+  is_wide = entities.size > narrow_vacant
+  var slots = replace(edit self, PlaceTable.new()).slots
+  slots.clear()
+  slots.grow_to(bytes_for(window, is_wide), 0xff)
+
+  self = PlaceTable { window, is_wide, slots, strays: Map(), patience: 0 }
+  for place, entity in entities { @set(entity, place) }
+
+  // The wait is in proportion to this work, which keeps an insert's amortized time constant. If
+  // most entities are still strays then no window suits them, and it's worth waiting much longer.
+  futility = @strays.size.mul_div(@strays.size, entities.size, :down) else panic("it's a share")
+  @patience = entities.size / 128 + Int(window.size) / 8192 + futility
 }

@@ -1,0 +1,42 @@
+// Chooses the range of entity numbers that an index gives slots to. A poor choice only costs time
+// or memory, since an index also holds the entities that are outside its window.
+
+pub data Window { start: u32 = 0, size: u32 = 0 }
+
+// How many slots it's worth adding to a window to take in one more entity.
+pub const slots_per_entity = 256
+
+// The choice is made from at most this many of the entities.
+const sample_size = 512
+
+// Returns a window around the densest run of some entities, with room for it to grow.
+pub fn window_around(entities: [u32]) -> Window {
+  require not entities.is_empty()
+
+  step = entities.size.ceil_div(sample_size)
+  var sample = List.filled_by(entities.size / step, at => entities[at * step])
+  sample.sort_by_int(entity => Int(entity))
+  (low, high) = best_run(sample, slots_per_entity * step)
+
+  // The sample may have missed the run's ends. There's more room above, as numbers tend to rise.
+  length = high - low
+  start = max(low - length / 16 - 32, 0)
+  end = min(high + length / 4 + 32, 1 << 32)
+  Window { start: u32(start), size: u32(min(end - start, Int(u32.max_value()))) }
+}
+
+// Returns the ends of the run of sorted numbers that gains the most, where each number in it gains
+// `worth`, and each slot from one end to the other costs 1.
+fn best_run(sorted: [u32], worth: Int) -> (Int, Int) {
+  require not sorted.is_empty()
+
+  var low = Int(sorted[0]), gain = 0
+  var best = (low, low), best_gain = 0
+  for at in 1..sorted.size {
+    gain += worth - Int(sorted[at] - sorted[at - 1])
+    if gain < 0 { (low, gain) = (Int(sorted[at]), 0) }
+    if gain > best_gain { (best, best_gain) = ((low, Int(sorted[at])), gain) }
+  }
+
+  best
+}

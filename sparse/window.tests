@@ -1,0 +1,24 @@
+fn Window.has(self, entity: Int) -> Bool { 0 <= entity - @start < @size }
+
+test "a window covers a run of numbers, and leaves out a few distant ones" {
+  run = List.filled_by(5000, n => u32(1_000_000 + n))
+  window = window_around([u32(7), 0xffff_ffff] + run)
+  expect run.all(entity => window.has(entity)) and window.size < 7000
+}
+
+test "a window covers the larger of two runs" {
+  window = window_around(List.filled_by(90, n => u32(if n < 30 { n } else { (1 << 24) + n })))
+  expect window.has((1 << 24) + 30) and window.has((1 << 24) + 89) and not window.has(29)
+}
+
+test "a window reaches both ends of the numbers" {
+  expect window_around([0]).has(0) and window_around([0xffff_ffff]).has(0xffff_ffff)
+}
+
+test "a window covers an entity, and its size follows their count" (first: u32, gaps: List<u16>) {
+  var entities: List<u32> = [first]
+  for at, gap in gaps { entities.push(entities[at] +% u32(gap % 1000)) }
+  window = window_around(entities)
+  expect entities.any(entity => window.has(entity))
+  expect window.size <= 64 + entities.size * slots_per_entity * 21 / 16
+}
