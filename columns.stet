@@ -4,6 +4,8 @@ pub module
 
 part column, filter, join, removals, update, group, group_join
 
+import cpu/simd512
+import ./sparse/block { Mask, Places, all_of, block_at, block_size, each_in }
 import ./sparse/place_table
 
 // Any u32 can be an entity. The caller chooses the numbers.

@@ -51,16 +51,34 @@ fn each_in_front<E>(
   filter: Filter,
   visit: fn(Entity, Size) fails E,
 ) fails E {
-  front = set.entities[..front_size]
-  driver = smallest(front, filter.required)
-  if driver.size == front_size {
-    for place, entity in front {
-      if filter.allows(entity) { visit(entity, place) }
-    }
+  if filter.required.any(required => required.entities.size < front_size) {
+    each_match([set], filter, (entity, [place]) => if place < front_size { visit(entity, place) })
   } else {
-    for entity in driver {
-      place = set.place_of(entity) else continue
-      if place < front_size and filter.allows(entity) { visit(entity, place) }
+    each_allowed(set.entities[..front_size], filter, visit)
+  }
+}
+
+// Visits each of the driver's entities that the filter allows, with its place.
+simd fn each_allowed<E>(driver: [Entity], filter: Filter, visit: fn(Entity, Size) fails E) fails E {
+  simd512.enable()
+
+  if filter.required.is_empty() and filter.excluded.is_empty() {
+    for place in 0..driver.size { visit(driver[place], place) }
+    return
+  }
+
+  var scratch = [u32(0); block_size]
+  for start in 0..driver.size by block_size {
+    allowed = filter.allowed_in(block_at(driver, start), :joined(0), edit scratch)
+
+    // In this form a simple visitor becomes vector code. Any other pays for a mispredicted branch
+    // at each entity that's skipped, so it's only for blocks that skip few.
+    if allowed.count_ones() >= block_size - 10 and start + block_size <= driver.size {
+      for k in 0..block_size {
+        if (allowed >> k) & 1 != 0 { visit(driver[start + k], start + k) }
+      }
+    } else {
+      each_in(allowed, k => visit(driver[start + k], start + k))
     }
   }
 }

@@ -42,33 +42,49 @@ fn each_match<n, E>(sets: [read EntitySet; n], filter: Filter, visit: fn(Entity,
     fails E {
   require n > 0
 
-  for place, entity in smallest(smallest(sets[0].entities, sets), filter.required) {
-    places = places_in(sets, entity, place) else continue
-    if filter.allows(entity) { visit(entity, places) }
+  (driver, role) = choose_driver(sets, filter)
+  var places = [[u32(0); block_size]; n]
+  for start in 0..driver.entities.size by block_size {
+    block = block_at(driver.entities, start)
+    var matches = filter.allowed_in(block, role, edit places[0])
+    for at in 0..n {
+      if role == :joined(at) {
+        for k in 0..block_size { places[at][k] = u32.wrap(start) +% u32(k) }
+      } else if matches != 0 {
+        matches = sets[at].find_block(block, matches, edit places[at])
+      }
+    }
+
+    each_in(matches, k => {
+      var row: [Size; n] = [0; n]
+      for at in 0..n { row[at] = places[at][k] }
+      visit(block[k], row)
+    })
   }
 }
 
-// Returns the shortest among a list of entities and some sets' lists. A tie goes to the earliest.
-fn smallest(entities: [Entity], sets: [read EntitySet]) -> [Entity] {
-  tested claim result.size <= entities.size and sets.all(set => result.size <= set.entities.size)
-  tested claim result == entities or sets.any(set => result == set.entities)
+// Where a join's driver was named: among the joined columns, or among those that its filter
+// requires. The driver's own entities don't have to be looked up there.
+type Role = joined(Size) | required(Size)
 
-  var shortest = entities
-  for set in sets {
-    if set.entities.size < shortest.size { shortest = set.entities }
+// Returns the smallest of the sets that a join requires. A tie goes to the earliest.
+fn choose_driver(sets: [read EntitySet], filter: Filter) -> (read EntitySet, Role) {
+  require not sets.is_empty()
+  tested claim sets.all(set => result.0.entities.size <= set.entities.size)
+  tested claim filter.required.all(set => result.0.entities.size <= set.entities.size)
+  tested claim match result.1 {
+    :joined(at) => result.0.entities == sets[at].entities
+    :required(at) => result.0.entities == filter.required[at].entities
   }
 
-  shortest
-}
-
-// Returns an entity's place in each set, or none if a set doesn't have it. Trying its place in
-// the driver first saves a lookup in the driver itself, and in a column that's grouped with it.
-fn places_in<n>(sets: [read EntitySet; n], entity: Entity, guess: Size) -> [Size; n]? {
-  var places: [Size; n] = [0; n]
-  for at in 0..n {
-    set = sets[at]
-    places[at] = if set.entities.get(guess) == entity { guess } else { try set.place_of(entity) }
+  var driver = sets[0], role = Role.joined(0)
+  for at, set in sets {
+    if set.entities.size < driver.entities.size { (driver, role) = (set, :joined(at)) }
   }
 
-  places
+  for at, set in filter.required {
+    if set.entities.size < driver.entities.size { (driver, role) = (set, :required(at)) }
+  }
+
+  (driver, role)
 }

@@ -1,4 +1,5 @@
 // A sparse set: a packed list of entities, and a table that finds each one's place in it.
+import ./block { Mask, Places }
 import ./place_table { Entity, Place, PlaceTable, max_places }
 
 pub type EntitySet { pub readonly entities: List<Entity>, places: PlaceTable }
@@ -18,6 +19,16 @@ pub fn EntitySet.new() -> EntitySet {
 pub fn EntitySet.place_of(self, entity: Entity) -> Place? { @places.get(entity) }
 
 pub fn EntitySet.has(self, entity: Entity) -> Bool { @place_of(entity) is not none }
+
+// Returns which of the wanted entities in a block the set has, and writes their places.
+pub inline fn EntitySet.find_block(
+  self,
+  block: [Entity],
+  wanted: Mask,
+  edit places: Places,
+) -> Mask {
+  @places.get_block(block, wanted, edit places)
+}
 
 pub fn EntitySet.push(edit self, entity: Entity) {
   require not @has(entity), @entities.size < max_places

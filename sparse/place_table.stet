@@ -3,6 +3,10 @@
 // It has a slot for each number in a window, so a lookup there is one load. The window follows the
 // entities as their numbers move on. The few that are outside it, the strays, are kept in a Map.
 import hint
+import masks
+import cpu/simd
+import cpu/simd512
+import ./block { Mask, Places, block_size, each_in }
 import ./window { Window, window_around }
 
 pub type Entity = u32
@@ -52,6 +56,70 @@ pub inline fn PlaceTable.get(self, entity: Entity) -> Place? {
     slot = @slots.load_le16(2 * @offset(entity))
     if slot == narrow_vacant { none } else { Int(slot) }
   }
+}
+
+// Returns which of the wanted entities in a block have a place, and writes those places.
+pub inline fn PlaceTable.get_block(
+  self,
+  block: [Entity],
+  wanted: Mask,
+  edit places: Places,
+) -> Mask {
+  if block.size == block_size and @window.size > 0 {
+    @get_full_block(block, wanted, edit places)
+  } else {
+    @get_each(block, wanted, edit places)
+  }
+}
+
+simd fn PlaceTable.get_full_block(
+  self,
+  block: [Entity],
+  wanted: Mask,
+  edit places: Places,
+) -> Mask {
+  require block.size == block_size, @window.size > 0
+
+  simd.enable_gathers()
+  simd512.enable()
+
+  start = @window.start
+  last = @window.size - 1
+  var found: Mask = 0
+
+  // An entity that's outside the window reads the last slot, and then ignores it.
+  if @is_wide {
+    for k in 0..block_size {
+      places[k] = @slots.load_le32(4 * Int(min(block[k] -% start, last)))
+    }
+
+    found = masks.bitmask_x64(k => (places[k] != wide_vacant) & (block[k] -% start <= last))
+  } else {
+    for k in 0..block_size {
+      places[k] = @slots.load_le32(2 * Int(min(block[k] -% start, last))) & 0xffff
+    }
+
+    found = masks.bitmask_x64(k => (places[k] != narrow_vacant) & (block[k] -% start <= last))
+  }
+
+  if not @strays.is_empty() {
+    outside = masks.bitmask_x64(k => block[k] -% start > last) & wanted
+    if outside != 0 { found |= @get_each(block, outside, edit places) }
+  }
+
+  found & wanted
+}
+
+fn PlaceTable.get_each(self, block: [Entity], wanted: Mask, edit places: Places) -> Mask {
+  hint.no_inline()
+
+  var found: Mask = 0
+  each_in(wanted, k => if @get(block[k]) is some(place) {
+    places[k] = u32(place)
+    found |= Mask(1) << k
+  })
+
+  found
 }
 
 // Changes the place of an entity, to one that the table has had before.

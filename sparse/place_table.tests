@@ -1,3 +1,6 @@
+import random
+import ./block { all_of }
+
 fn table_of(entities: [Entity]) -> PlaceTable {
   var places = PlaceTable.new()
   for size in 1..=entities.size { places.add_last(entities[..size]) }
@@ -38,4 +41,26 @@ test "slots widen when a place no longer fits in two bytes" {
   expect places.is_wide and entities.all(entity => places.get(entity) == Int(entity))
   places.unset(65_535)
   expect places.get(65_535) is none and places.get(65_534) == 65_534
+}
+
+// The numbers are inside the window, on both sides of it, and at the far end of the range.
+test "a block's lookups agree with single ones" (seed: u32, wanted: Mask, is_wide: Bool) {
+  var rng = random.new(seed)
+  window = Window { start: each(0, 30), size: each(0, 1, 80) }
+  slots = List.filled(bytes_for(window, is_wide), u8(0xff))
+  var places = PlaceTable { window, is_wide, slots, strays: Map(), patience: 0 }
+  last_place = if is_wide { max_places - 1 } else { 0xfffe }
+  for n in -20..130 {
+    if rng.chance(0.5) {
+      places.set(Entity.wrap(n), [n + 20, last_place][rng.below(2)])
+    }
+  }
+
+  block = List.filled_by(each(1, 63, 64), _ => Entity.wrap(rng.below(150) - 20))
+  var found_places = [u32(0); block_size]
+  found = places.get_block(block, wanted & all_of(block), edit found_places)
+  expect found & ~wanted == 0
+  each_in(wanted & all_of(block), k => {
+    expect places.get(block[k]) == if (found >> k) & 1 == 0 { none } else { Int(found_places[k]) }
+  })
 }
