@@ -26,19 +26,3 @@ pub fn Filter.without<T: Owned>(take self, column: Column<T>) -> Filter {
 pub fn Filter.allows(self, entity: Entity) -> Bool {
   @required.all(set => set.has(entity)) and not @excluded.any(set => set.has(entity))
 }
-
-// Returns which of the entities in one of the driver's blocks the filter allows.
-inline fn Filter.allowed_in(self, block: [Entity], role: Role, edit scratch: Places) -> Mask {
-  var allowed = all_of(block)
-  for at, set in @required {
-    if allowed != 0 and role != :required(at) {
-      allowed = set.find_block(block, allowed, edit scratch)
-    }
-  }
-
-  for set in @excluded {
-    if allowed != 0 { allowed &= ~set.find_block(block, allowed, edit scratch) }
-  }
-
-  allowed
-}

@@ -54,22 +54,22 @@ fn each_in_front<E>(
   if filter.required.any(required => required.entities.size < front_size) {
     each_match([set], filter, (entity, [place]) => if place < front_size { visit(entity, place) })
   } else {
-    each_allowed(set.entities[..front_size], filter, visit)
+    each_allowed(set.entities[..front_size], Sieve.new(filter, set, :joined(0), front_size), visit)
   }
 }
 
 // Visits each of the driver's entities that the filter allows, with its place.
-simd fn each_allowed<E>(driver: [Entity], filter: Filter, visit: fn(Entity, Size) fails E) fails E {
+simd fn each_allowed<E>(driver: [Entity], sieve: Sieve, visit: fn(Entity, Size) fails E) fails E {
   simd512.enable()
 
-  if filter.required.is_empty() and filter.excluded.is_empty() {
+  if sieve.filter.required.is_empty() and sieve.filter.excluded.is_empty() {
     for place in 0..driver.size { visit(driver[place], place) }
     return
   }
 
   var scratch = [u32(0); block_size]
   for start in 0..driver.size by block_size {
-    allowed = filter.allowed_in(block_at(driver, start), :joined(0), edit scratch)
+    allowed = sieve.allowed_in(block_at(driver, start), start, edit scratch)
 
     // In this form a simple visitor becomes vector code. Any other pays for a mispredicted branch
     // at each entity that's skipped, so it's only for blocks that skip few.

@@ -43,10 +43,11 @@ fn each_match<n, E>(sets: [read EntitySet; n], filter: Filter, visit: fn(Entity,
   require n > 0
 
   (driver, role) = choose_driver(sets, filter)
+  sieve = Sieve.new(filter, driver, role, driver.entities.size)
   var places = [[u32(0); block_size]; n]
   for start in 0..driver.entities.size by block_size {
     block = block_at(driver.entities, start)
-    var matches = filter.allowed_in(block, role, edit places[0])
+    var matches = sieve.allowed_in(block, start, edit places[0])
     for at in 0..n {
       if role == :joined(at) {
         for k in 0..block_size { places[at][k] = u32.wrap(start) +% u32(k) }
