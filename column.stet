@@ -35,7 +35,7 @@ pub fn Column.entities(self) -> [Entity] { @index.entities }
 pub fn Column.values(self) -> edit [T] { @packed[..] }
 
 // Stores an entity's value, and returns the one that it replaces. A new entity goes at the end.
-pub fn Column.insert(edit self, entity: Entity, take value: T) -> ignorable T? {
+pub inline fn Column.insert(edit self, entity: Entity, take value: T) -> ignorable T? {
   tested claim identical(@get(entity), some(old value))
   tested claim identical(result, (old self).get(entity))
   tested claim @size() == (old self).size() + Int(result is none)
@@ -48,14 +48,14 @@ pub fn Column.insert(edit self, entity: Entity, take value: T) -> ignorable T? {
 }
 
 // Takes an entity's value out, if it has one. The last value moves into the gap.
-pub fn Column.remove(edit self, entity: Entity) -> ignorable T? {
+pub inline fn Column.remove(edit self, entity: Entity) -> ignorable T? {
   tested claim @get(entity) is none
   tested claim identical(result, (old self).get(entity))
   tested claim @size() == (old self).size() - Int(result is not none)
   tested claim @agrees_except(old self, entity)
 
   place = try @index.place_of(entity)
-  @index.swap_remove(place)
+  @index.swap_remove(entity, place)
   some(@packed.swap_remove(place))
 }
 
@@ -66,15 +66,20 @@ pub fn Column.clear(edit self) {
   self = Column.new()
 }
 
-// Moves an entity and its value to a place, by swapping with the one that's there.
-fn Column.move_to(edit self, entity: Entity, place: Size) {
-  require @has(entity), place < @size()
+// Moves an entity and its value from their place to another, by swapping with what's there.
+inline fn Column.move(edit self, entity: Entity, place: Size, other: Size) {
   tested claim @agrees_with(old self)
 
-  current = @index.place_of(entity) else panic("the column has the entity")
-  if current == place { return }
-  @index.swap(current, place)
-  @packed.swap(current, place)
+  if place == other { return }
+  @index.swap(entity, place, other)
+  @packed.swap(place, other)
+}
+
+// Has the effect of moving an entity to the place `via`, and removing it from there.
+inline fn Column.remove_via(edit self, entity: Entity, place: Size, via: Size) -> T {
+  @index.swap_remove_via(entity, place, via)
+  moved = @packed.swap_remove(via)
+  if place == via { moved } else { replace(edit @packed[place], moved) }
 }
 
 // Whether two columns give every entity the same value, in whatever order they keep them.

@@ -97,13 +97,23 @@ pub fn Group.remove_second(edit self, entity: Entity) -> ignorable B? {
 
 // Removes an entity from both columns.
 pub fn Group.remove(edit self, entity: Entity) {
-  _ = @remove_first(entity)
-  _ = @remove_second(entity)
+  place = @first.index.place_of(entity) else {
+    _ = @second.remove(entity)
+    return
+  }
+
+  if place < @front_size {
+    @front_size -= 1
+    _ = @first.remove_via(entity, place, @front_size)
+    _ = @second.remove_via(entity, place, @front_size)
+  } else {
+    _ = @first.remove_via(entity, place, place)
+  }
 }
 
 // Inserts into either of a group's columns. If that completes a pair, the front grows to take it
 // in.
-fn insert_bound<T: Owned, U: Owned>(
+inline fn insert_bound<T: Owned, U: Owned>(
   edit column: Column<T>,
   edit partner: Column<U>,
   edit front_size: Size,
@@ -111,9 +121,13 @@ fn insert_bound<T: Owned, U: Owned>(
   take value: T,
 ) -> T? {
   replaced = column.insert(entity, value)
-  if replaced is none and partner.has(entity) {
-    column.move_to(entity, front_size)
-    partner.move_to(entity, front_size)
+
+  // The partner can only have a new entity behind its front section, where there's often nothing.
+  if replaced is none
+      and partner.size() > front_size
+      and partner.index.place_of(entity) is some(place) {
+    column.move(entity, column.size() - 1, front_size)
+    partner.move(entity, place, front_size)
     front_size += 1
   }
 
@@ -128,13 +142,11 @@ fn remove_bound<T: Owned, U: Owned>(
   edit front_size: Size,
   entity: Entity,
 ) -> T? {
-  if column.has(entity) and partner.has(entity) {
-    front_size -= 1
-    column.move_to(entity, front_size)
-    partner.move_to(entity, front_size)
-  }
-
-  column.remove(entity)
+  place = try column.index.place_of(entity)
+  if place >= front_size { return some(column.remove_via(entity, place, place)) }
+  front_size -= 1
+  partner.move(entity, place, front_size)
+  some(column.remove_via(entity, place, front_size))
 }
 
 // Moves the entities that two columns share to the front of both, and returns how many there are.
@@ -169,9 +181,9 @@ fn gather_along<T: Owned, U: Owned>(edit driver: Column<T>, edit partner: Column
     }
 
     entity = driver.entities()[place]
-    if partner.has(entity) {
-      driver.move_to(entity, front_size)
-      partner.move_to(entity, front_size)
+    if partner.index.place_of(entity) is some(partner_place) {
+      driver.move(entity, place, front_size)
+      partner.move(entity, partner_place, front_size)
       front_size += 1
     }
   }

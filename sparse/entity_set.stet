@@ -16,9 +16,9 @@ pub fn EntitySet.new() -> EntitySet {
   EntitySet { entities: [], places: PlaceTable.new() }
 }
 
-pub fn EntitySet.place_of(self, entity: Entity) -> Place? { @places.get(entity) }
+pub inline fn EntitySet.place_of(self, entity: Entity) -> Place? { @places.get(entity) }
 
-pub fn EntitySet.has(self, entity: Entity) -> Bool { @place_of(entity) is not none }
+pub inline fn EntitySet.has(self, entity: Entity) -> Bool { @place_of(entity) is not none }
 
 // Returns which of the wanted entities in a block the set has, and writes their places.
 pub inline fn EntitySet.find_block(
@@ -30,7 +30,7 @@ pub inline fn EntitySet.find_block(
   @places.get_block(block, wanted, edit places)
 }
 
-pub fn EntitySet.push(edit self, entity: Entity) {
+pub inline fn EntitySet.push(edit self, entity: Entity) {
   require not @has(entity), @entities.size < max_places
   tested claim @entities == old @entities + [entity]
 
@@ -38,19 +38,36 @@ pub fn EntitySet.push(edit self, entity: Entity) {
   @places.add_last(@entities)
 }
 
-// Removes the entity at a place, and moves the last entity into the gap.
-pub fn EntitySet.swap_remove(edit self, place: Size) {
+// These are given the entity as well as its place. The caller has just looked one up by the other,
+// and reading it from the list again would often miss the cache.
+
+// Removes an entity, and moves the last one into the gap.
+pub inline fn EntitySet.swap_remove(edit self, entity: Entity, place: Size) {
   require place < @entities.size
 
-  removed = @entities.swap_remove(place)
-  @places.unset(removed)
-  if place < @entities.size { @places.set(@entities[place], place) }
+  @swap_remove_via(entity, place, place)
 }
 
-pub fn EntitySet.swap(edit self, a: Size, b: Size) {
-  require a < @entities.size, b < @entities.size
+// Has the effect of swapping an entity to the place `via`, and removing it from there.
+pub inline fn EntitySet.swap_remove_via(edit self, entity: Entity, place: Size, via: Size) {
+  require place <= via < @entities.size
 
-  @entities.swap(a, b)
-  @places.set(@entities[a], a)
-  @places.set(@entities[b], b)
+  moved = @entities[via]
+  last = @entities.pop() else never
+  @places.unset(entity)
+  if via < @entities.size { put(edit @entities, edit @places, last, via) }
+  if place < via { put(edit @entities, edit @places, moved, place) }
+}
+
+// Swaps an entity with the one at another place.
+pub inline fn EntitySet.swap(edit self, entity: Entity, place: Size, other: Size) {
+  require place < @entities.size, other < @entities.size
+
+  put(edit @entities, edit @places, @entities[other], place)
+  put(edit @entities, edit @places, entity, other)
+}
+
+inline fn put(edit entities: [Entity], edit places: PlaceTable, entity: Entity, place: Place) {
+  entities[place] = entity
+  places.set(entity, place)
 }
