@@ -167,12 +167,7 @@ fn gather_along<T: Owned, U: Owned>(edit driver: Column<T>, edit partner: Column
   tested claim driver.agrees_with(old driver) and partner.agrees_with(old partner)
 
   // Columns that a group has lent usually come back with their front intact.
-  var front_size = 0
-  while front_size < min(driver.size(), partner.size())
-      and driver.entities()[front_size] == partner.entities()[front_size] {
-    front_size += 1
-  }
-
+  var front_size = matching_prefix(driver.entities(), partner.entities())
   for place in front_size..driver.size() {
     invariant front_size <= place and driver.size() == (old driver).size()
     invariant fronts_match(driver.index, partner.index, front_size)
@@ -189,6 +184,25 @@ fn gather_along<T: Owned, U: Owned>(edit driver: Column<T>, edit partner: Column
   }
 
   front_size
+}
+
+// Counts the entities that two lists begin with in common.
+simd fn matching_prefix(a: [Entity], b: [Entity]) -> Size {
+  tested claim result <= min(a.size, b.size) and a[..result] == b[..result]
+
+  simd512.enable()
+
+  size = min(a.size, b.size)
+  var at: Size = 0
+  while at + block_size <= size {
+    var differences: u32 = 0
+    for k in 0..block_size { differences |= a[at + k] ^ b[at + k] }
+    if differences != 0 { break }
+    at += block_size
+  }
+
+  while at < size and a[at] == b[at] { at += 1 }
+  at
 }
 
 // Whether two sets begin with the same entities, in the same order.

@@ -82,3 +82,14 @@ test "a group is in order after its columns are swapped or replaced" (entries: [
 
   expect_group_holds(group, model_of(entries[2]), model_of(entries[0]))
 }
+
+// The fronts are compared 64 entities at a time, so these are on both sides of each block's edge.
+test "a group notices a change anywhere in a long front section" {
+  entities = List.filled_by(150, n => Entity(n))
+  removed = Entity(each(0, 63, 64, 127, 128, 149))
+  var group = Group.bind(numbered(entities), numbered(entities))
+  group.edit_columns((_, edit second) => { second.remove(removed) })
+
+  expect group.entities().sorted() == entities.filter(entity => entity != removed)
+  expect group.second.entities() == group.entities()
+}
