@@ -5,7 +5,7 @@ pub module
 part column, filter, sieve, join, removals, update, group, group_join
 
 import cpu/simd512
-import ./sparse/block { Mask, Places, all_of, block_at, block_size, each_in }
+import ./sparse/block { Mask, Places, all_of, block_at, block_size, each_in, each_in_dense }
 import ./sparse/place_table
 
 // Any u32 can be an entity. The caller chooses the numbers.

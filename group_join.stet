@@ -70,13 +70,8 @@ simd fn each_allowed<E>(driver: [Entity], sieve: Sieve, visit: fn(Entity, Size) 
   var scratch = [u32(0); block_size]
   for start in 0..driver.size by block_size {
     allowed = sieve.allowed_in(block_at(driver, start), start, edit scratch)
-
-    // In this form a simple visitor becomes vector code. Any other pays for a mispredicted branch
-    // at each entity that's skipped, so it's only for blocks that skip few.
     if allowed.count_ones() >= block_size - 10 and start + block_size <= driver.size {
-      for k in 0..block_size {
-        if (allowed >> k) & 1 != 0 { visit(driver[start + k], start + k) }
-      }
+      each_in_dense(allowed, k => visit(driver[start + k], start + k))
     } else {
       each_in(allowed, k => visit(driver[start + k], start + k))
     }

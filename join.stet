@@ -44,24 +44,52 @@ fn each_match<n, E>(sets: [read EntitySet; n], filter: Filter, visit: fn(Entity,
 
   (driver, role) = choose_driver(sets, filter)
   sieve = Sieve.new(filter, driver, role, driver.entities.size)
-  var places = [[u32(0); block_size]; n]
-  for start in 0..driver.entities.size by block_size {
-    block = block_at(driver.entities, start)
-    var matches = sieve.allowed_in(block, start, edit places[0])
-    for at in 0..n {
-      if role == :joined(at) {
-        for k in 0..block_size { places[at][k] = u32.wrap(start) +% u32(k) }
-      } else if matches != 0 {
-        matches = sets[at].find_block(block, matches, edit places[at])
-      }
+  var batch = [Matches<n> { mask: 0, places: [[0; block_size]; n] }; batch_size]
+  for first in 0..driver.entities.size by batch_size * block_size {
+    count = min(batch_size, (driver.entities.size - first).ceil_div(block_size))
+    for at in 0..count {
+      batch[at].find(sets, sieve, driver.entities, first + at * block_size)
     }
 
-    each_in(matches, k => {
-      var row: [Size; n] = [0; n]
-      for at in 0..n { row[at] = places[at][k] }
-      visit(block[k], row)
-    })
+    for at in 0..count {
+      block = block_at(driver.entities, first + at * block_size)
+      each_in(batch[at].mask, k => visit(block[k], batch[at].places_of(k)))
+    }
   }
+}
+
+// This many blocks are looked up before any is visited, so that their cache misses overlap.
+const batch_size = 4
+
+// The matches in one of the driver's blocks, and their places in each of a join's n sets.
+type Matches<n> { mask: Mask, places: [Places; n] }
+
+// Starts again with the block that begins at a place.
+inline fn Matches.find(
+  edit self,
+  sets: [read EntitySet; n],
+  sieve: Sieve,
+  driver: [Entity],
+  start: Size,
+) {
+  block = block_at(driver, start)
+  var mask = sieve.allowed_in(block, start, edit @places[0])
+  for at in 0..n {
+    if sieve.role == :joined(at) {
+      // Only the positions past the end of the last block can wrap, and those are never read.
+      for k in 0..block_size { @places[at][k] = u32(start) +% u32(k) }
+    } else if mask != 0 {
+      mask = sets[at].find_block(block, mask, edit @places[at])
+    }
+  }
+
+  @mask = mask
+}
+
+inline fn Matches.places_of(self, k: Size) -> [Size; n] {
+  var row: [Size; n] = [0; n]
+  for at in 0..n { row[at] = @places[at][k] }
+  row
 }
 
 // Where a join's driver was named: among the joined columns, or among those that its filter

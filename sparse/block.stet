@@ -1,4 +1,5 @@
 // Joins work on blocks of up to 64 entities, so that a test of each takes a bit and not a branch.
+import masks
 
 pub const block_size = 64
 
@@ -20,11 +21,31 @@ pub inline fn all_of(block: [u32]) -> Mask {
   Mask.max_value() >> (block_size - block.size)
 }
 
+// Returns the mask of the positions that pass a test. With AVX-512, each quarter is one comparison,
+// which is far less work than bitmask_x64 does.
+pub inline fn mask_of(passes: fn(masks.Lane64) -> Bool) -> Mask {
+  Mask(masks.bitmask_x16(k => passes(k)))
+    | (Mask(masks.bitmask_x16(k => passes(16 + k))) << 16)
+    | (Mask(masks.bitmask_x16(k => passes(32 + k))) << 32)
+    | (Mask(masks.bitmask_x16(k => passes(48 + k))) << 48)
+}
+
 // Visits the positions that are in a mask, in order.
 pub inline fn each_in<E>(mask: Mask, visit: fn(Size) fails E) fails E {
   var left = mask
   while left != 0 {
     visit(left.trailing_zeros())
     left &= left - 1
+  }
+}
+
+// Like each_in, for a full block. In this form a simple visitor becomes vector code. Any other pays
+// for a mispredicted branch at each position that's left out, so it's for masks that leave out few.
+pub inline fn each_in_dense<E>(mask: Mask, visit: fn(Size) fails E) fails E {
+  for half in 0..2 {
+    bits = u32.wrap(mask >> (32 * half))
+    for k in 0..32 {
+      if bits & (u32(1) << k) != 0 { visit(32 * half + k) }
+    }
   }
 }

@@ -3,10 +3,9 @@
 // It has a slot for each number in a window, so a lookup there is one load. The window follows the
 // entities as their numbers move on. The few that are outside it, the strays, are kept in a Map.
 import hint
-import masks
 import cpu/simd
 import cpu/simd512
-import ./block { Mask, Places, block_size, each_in }
+import ./block { Mask, Places, block_size, each_in, mask_of }
 import ./window { Window, window_around }
 
 pub type Entity = u32
@@ -29,9 +28,13 @@ pub type PlaceTable {
   patience: Size,
 } where slots.size >= bytes_for(window, is_wide)
 
-// The last narrow slot needs two bytes after it.
+// There's a spare slot after the window's, which is always vacant and always has four bytes.
 fn bytes_for(window: Window, is_wide: Bool) -> Size {
-  if is_wide or window.size == 0 { 4 * Int(window.size) } else { 2 * Int(window.size) + 2 }
+  if window.size == 0 {
+    0
+  } else {
+    Int(window.size) * (if is_wide { 4 } else { 2 }) + 4
+  }
 }
 
 pub fn PlaceTable.new() -> PlaceTable {
@@ -83,27 +86,21 @@ simd fn PlaceTable.get_full_block(
   simd.enable_gathers()
   simd512.enable()
 
+  // An entity that's outside the window reads the spare slot.
   start = @window.start
-  last = @window.size - 1
-  var found: Mask = 0
-
-  // An entity that's outside the window reads the last slot, and then ignores it.
+  spare = @window.size
+  var offsets = [u32(0); block_size], vacant = wide_vacant
+  for k in 0..block_size { offsets[k] = min(block[k] -% start, spare) }
   if @is_wide {
-    for k in 0..block_size {
-      places[k] = @slots.load_le32(4 * Int(min(block[k] -% start, last)))
-    }
-
-    found = masks.bitmask_x64(k => (places[k] != wide_vacant) & (block[k] -% start <= last))
+    for k in 0..block_size { places[k] = @slots.load_le32(4 * Int(offsets[k])) }
   } else {
-    for k in 0..block_size {
-      places[k] = @slots.load_le32(2 * Int(min(block[k] -% start, last))) & 0xffff
-    }
-
-    found = masks.bitmask_x64(k => (places[k] != narrow_vacant) & (block[k] -% start <= last))
+    for k in 0..block_size { places[k] = @slots.load_le32(2 * Int(offsets[k])) & 0xffff }
+    vacant = narrow_vacant
   }
 
+  var found = mask_of(k => places[k] < vacant)
   if not @strays.is_empty() {
-    outside = masks.bitmask_x64(k => block[k] -% start > last) & wanted
+    outside = mask_of(k => offsets[k] == spare) & wanted
     if outside != 0 { found |= @get_each(block, outside, edit places) }
   }
 
