@@ -24,8 +24,8 @@ pub type PlaceTable {
   // These are bytes so that vector code can read them, four at a time.
   slots: List<u8>,
   strays: Map<Entity, Place>,
-  // How many more strays may be added before the window is chosen again.
-  patience: Size,
+  // How many more entities have to be added before a stray may cause a rebuild.
+  patience: Int,
 } where slots.size >= bytes_for(window, is_wide)
 
 // There's a spare slot after the window's, which is always vacant and always has four bytes.
@@ -71,7 +71,7 @@ pub inline fn PlaceTable.get_block(
   if block.size == block_size and @window.size > 0 {
     @get_full_block(block, wanted, edit places)
   } else {
-    @get_each(block, wanted, edit places)
+    @get_short_block(block, wanted, edit places)
   }
 }
 
@@ -101,17 +101,25 @@ simd fn PlaceTable.get_full_block(
   var found = mask_of(k => places[k] < vacant)
   if not @strays.is_empty() {
     outside = mask_of(k => offsets[k] == spare) & wanted
-    if outside != 0 { found |= @get_each(block, outside, edit places) }
+    if outside != 0 { found |= @get_strays(block, outside, edit places) }
   }
 
   found & wanted
 }
 
-fn PlaceTable.get_each(self, block: [Entity], wanted: Mask, edit places: Places) -> Mask {
+fn PlaceTable.get_short_block(self, block: [Entity], wanted: Mask, edit places: Places) -> Mask {
   hint.no_inline()
+  look_up_each(wanted, edit places, k => @get(block[k]))
+}
 
+fn PlaceTable.get_strays(self, block: [Entity], wanted: Mask, edit places: Places) -> Mask {
+  hint.no_inline()
+  look_up_each(wanted, edit places, k => @strays.get(block[k]))
+}
+
+inline fn look_up_each(wanted: Mask, edit places: Places, place_at: fn(Size) -> Place?) -> Mask {
   var found: Mask = 0
-  each_in(wanted, k => if @get(block[k]) is some(place) {
+  each_in(wanted, k => if place_at(k) is some(place) {
     places[k] = u32(place)
     found |= Mask(1) << k
   })
@@ -153,6 +161,7 @@ pub inline fn PlaceTable.add_last(edit self, entities: [Entity]) {
 
   place = entities.size - 1
   entity = entities[place]
+  @patience -= 1
   if @covers(entity) and @can_hold(place) { @set(entity, place) } else { @add_misfit(entities) }
 }
 
@@ -179,12 +188,26 @@ fn PlaceTable.add_misfit(edit self, entities: [Entity]) {
   hint.no_inline()
 
   place = entities.size - 1
-  if @patience > 0 and @can_hold(place) {
-    @patience -= 1
-    @strays[entities[place]] = place
+  entity = entities[place]
+  if @can_hold(place) and @strays.is_empty() and @offset(entity) < 2 * entities.size {
+    @extend_to(entity)
+    @set(entity, place)
+  } else if @can_hold(place) and @patience >= 0 {
+    @strays[entity] = place
   } else {
     @rebuild(entities)
   }
+}
+
+// Moves the window's end to a little past an entity. While numbers are dense and count upward, this
+// saves a rebuild. There mustn't be any strays, since the new slots would hide them.
+fn PlaceTable.extend_to(edit self, entity: Entity) {
+  require @strays.is_empty(), not @covers(entity)
+
+  size = min(@offset(entity) + @offset(entity) / 16 + 32, Int(u32.max_value()))
+  window = Window { ..@window, size: u32(size) }
+  @slots.grow_to(bytes_for(window, @is_wide), 0xff)
+  @window = window
 }
 
 // Starts again from the packed list, with a new window.
@@ -200,8 +223,6 @@ fn PlaceTable.rebuild(edit self, entities: [Entity]) {
   self = PlaceTable { window, is_wide, slots, strays: Map(), patience: 0 }
   for place, entity in entities { @set(entity, place) }
 
-  // The wait is in proportion to this work, which keeps an insert's amortized time constant. If
-  // most entities are still strays then no window suits them, and it's worth waiting much longer.
-  futility = @strays.size.mul_div(@strays.size, entities.size, :down) else panic("it's a share")
-  @patience = entities.size / 128 + Int(window.size) / 8192 + futility
+  // The wait is in proportion to this work, which keeps an insert's amortized time constant.
+  @patience = entities.size / 8 + Int(window.size) / 4096 + @strays.size
 }

@@ -64,3 +64,22 @@ test "a block's lookups agree with single ones" (seed: u32, wanted: Mask, is_wid
     expect places.get(block[k]) == if (found >> k) & 1 == 0 { none } else { Int(found_places[k]) }
   })
 }
+
+test "a window grows over numbers that count up, and doesn't hide a stray" {
+  stray = Entity(each(150, 0xffff_ffff))
+  entities = [0, stray] + List.filled_by(300, n => Entity(n + 1)).filter(entity => entity != stray)
+  places = table_of(entities)
+  for place, entity in entities { expect places.get(entity) == place }
+  expect places.covers(250) and places.window.size < 500
+}
+
+test "a window moves on with numbers that keep counting up" {
+  var places = table_of([0]), entities: List<Entity> = [0]
+  for n in 1..=2000 {
+    if n > 20 { places.unset(entities.remove(1)) }
+    entities.push(Entity(n * 50))
+    places.add_last(entities)
+  }
+
+  expect places.window.size < 2000 and places.strays.size <= 2 and places.get(0) == 0
+}

@@ -4,7 +4,7 @@
 pub data Window { start: u32 = 0, size: u32 = 0 }
 
 // How many slots it's worth adding to a window to take in one more entity.
-pub const slots_per_entity = 256
+pub const slots_per_entity = 1024
 
 // The choice is made from at most this many of the entities.
 const sample_size = 512
@@ -26,15 +26,17 @@ pub fn window_around(entities: [u32]) -> Window {
 }
 
 // Returns the ends of the run of sorted numbers that gains the most, where each number in it gains
-// `worth`, and each slot from one end to the other costs 1.
+// `worth`, and each slot from one end to the other costs 1. A run never crosses a wide gap, even if
+// it could pay for it, since two distant ranges would then take far more memory than they fill.
 fn best_run(sorted: [u32], worth: Int) -> (Int, Int) {
   require not sorted.is_empty()
 
   var low = Int(sorted[0]), gain = 0
   var best = (low, low), best_gain = 0
   for at in 1..sorted.size {
-    gain += worth - Int(sorted[at] - sorted[at - 1])
-    if gain < 0 { (low, gain) = (Int(sorted[at]), 0) }
+    gap = Int(sorted[at] - sorted[at - 1])
+    gain += worth - gap
+    if gain < 0 or gap > 8 * worth { (low, gain) = (Int(sorted[at]), 0) }
     if gain > best_gain { (best, best_gain) = ((low, Int(sorted[at])), gain) }
   }
 

@@ -7,8 +7,10 @@ test "a window covers a run of numbers, and leaves out a few distant ones" {
 }
 
 test "a window covers the larger of two runs" {
-  window = window_around(List.filled_by(90, n => u32(if n < 30 { n } else { (1 << 24) + n })))
-  expect window.has((1 << 24) + 30) and window.has((1 << 24) + 89) and not window.has(29)
+  count = each(90, 90_000)
+  entities = List.filled_by(count, n => u32(if n < count / 3 { n } else { (1 << 24) + n }))
+  window = window_around(entities)
+  expect entities.all(entity => window.has(entity) == (entity > 1 << 24))
 }
 
 test "a window reaches both ends of the numbers" {
@@ -17,7 +19,7 @@ test "a window reaches both ends of the numbers" {
 
 test "a window covers an entity, and its size follows their count" (first: u32, gaps: List<u16>) {
   var entities: List<u32> = [first]
-  for at, gap in gaps { entities.push(entities[at] +% u32(gap % 1000)) }
+  for at, gap in gaps { entities.push(entities[at] +% u32(gap % 4000)) }
   window = window_around(entities)
   expect entities.any(entity => window.has(entity))
   expect window.size <= 64 + entities.size * slots_per_entity * 21 / 16
