@@ -26,3 +26,5 @@ pub fn Filter.without<T: Owned>(take self, column: Column<T>) -> Filter {
 pub fn Filter.allows(self, entity: Entity) -> Bool {
   @required.all(set => set.has(entity)) and not @excluded.any(set => set.has(entity))
 }
+
+inline fn Filter.is_empty(self) -> Bool { @required.is_empty() and @excluded.is_empty() }

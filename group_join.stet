@@ -53,6 +53,10 @@ fn each_in_front<E>(
 ) fails E {
   if filter.required.any(required => required.entities.size < front_size) {
     each_match([set], filter, (entity, [place]) => if place < front_size { visit(entity, place) })
+  } else if front_size < block_size and not filter.is_empty() {
+    for place, entity in set.entities[..front_size] {
+      if filter.allows(entity) { visit(entity, place) }
+    }
   } else {
     each_allowed(set.entities[..front_size], Sieve.new(filter, set, :joined(0), front_size), visit)
   }
@@ -62,7 +66,7 @@ fn each_in_front<E>(
 simd fn each_allowed<E>(driver: [Entity], sieve: Sieve, visit: fn(Entity, Size) fails E) fails E {
   simd512.enable()
 
-  if sieve.filter.required.is_empty() and sieve.filter.excluded.is_empty() {
+  if sieve.filter.is_empty() {
     for place in 0..driver.size { visit(driver[place], place) }
     return
   }

@@ -43,6 +43,17 @@ fn each_match<n, E>(sets: [read EntitySet; n], filter: Filter, visit: fn(Entity,
   require n > 0
 
   (driver, role) = choose_driver(sets, filter)
+
+  // Less than a block isn't worth setting up for.
+  if driver.entities.size < block_size {
+    for place, entity in driver.entities {
+      places = places_in(sets, role, entity, place) else continue
+      if filter.allows(entity) { visit(entity, places) }
+    }
+
+    return
+  }
+
   sieve = Sieve.new(filter, driver, role, driver.entities.size)
   var batch = [Matches<n> { mask: 0, places: [[0; block_size]; n] }; batch_size]
   for first in 0..driver.entities.size by batch_size * block_size {
@@ -56,6 +67,21 @@ fn each_match<n, E>(sets: [read EntitySet; n], filter: Filter, visit: fn(Entity,
       each_in(batch[at].mask, k => visit(block[k], batch[at].places_of(k)))
     }
   }
+}
+
+// Returns the place in each set of the driver's entity at a place, or none if a set lacks it.
+inline fn places_in<n>(
+  sets: [read EntitySet; n],
+  role: Role,
+  entity: Entity,
+  place: Size,
+) -> [Size; n]? {
+  var places: [Size; n] = [0; n]
+  for at in 0..n {
+    places[at] = if role == :joined(at) { place } else { try sets[at].place_of(entity) }
+  }
+
+  places
 }
 
 // This many blocks are looked up before any is visited, so that their cache misses overlap.

@@ -20,9 +20,7 @@ inline fn Sieve.new(filter: Filter, driver: EntitySet, role: Role, size: Size) -
 }
 
 // It's quicker to look up a rare column's entities in the driver, than the driver's in that column.
-inline fn Sieve.is_rare(self, set: EntitySet) -> Bool {
-  @size > block_size and set.entities.size < @size / 4
-}
+inline fn Sieve.is_rare(self, set: EntitySet) -> Bool { set.entities.size < @size / 4 }
 
 fn Sieve.strike(edit self, excluded: EntitySet, driver: EntitySet) {
   @struck.grow_to(@size.ceil_div(block_size), 0)
