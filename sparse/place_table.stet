@@ -68,11 +68,19 @@ pub inline fn PlaceTable.get_block(
   wanted: Mask,
   edit places: Places,
 ) -> Mask {
-  if block.size == block_size and @window.size > 0 {
+  if block.size == block_size {
     @get_full_block(block, wanted, edit places)
   } else {
     @get_short_block(block, wanted, edit places)
   }
+}
+
+fn PlaceTable.get_short_block(self, block: [Entity], wanted: Mask, edit places: Places) -> Mask {
+  hint.no_inline()
+
+  var padded = [@window.start; block_size]
+  padded[..block.size].copy_from(block)
+  @get_full_block(padded, wanted, edit places)
 }
 
 simd fn PlaceTable.get_full_block(
@@ -81,10 +89,12 @@ simd fn PlaceTable.get_full_block(
   wanted: Mask,
   edit places: Places,
 ) -> Mask {
-  require block.size == block_size, @window.size > 0
+  require block.size == block_size
 
   simd.enable_gathers()
   simd512.enable()
+
+  if @window.size == 0 { return @get_strays(block, wanted, edit places) }
 
   // An entity that's outside the window reads the spare slot.
   start = @window.start
@@ -107,19 +117,11 @@ simd fn PlaceTable.get_full_block(
   found & wanted
 }
 
-fn PlaceTable.get_short_block(self, block: [Entity], wanted: Mask, edit places: Places) -> Mask {
-  hint.no_inline()
-  look_up_each(wanted, edit places, k => @get(block[k]))
-}
-
 fn PlaceTable.get_strays(self, block: [Entity], wanted: Mask, edit places: Places) -> Mask {
   hint.no_inline()
-  look_up_each(wanted, edit places, k => @strays.get(block[k]))
-}
 
-inline fn look_up_each(wanted: Mask, edit places: Places, place_at: fn(Size) -> Place?) -> Mask {
   var found: Mask = 0
-  each_in(wanted, k => if place_at(k) is some(place) {
+  each_in(wanted, k => if @strays.get(block[k]) is some(place) {
     places[k] = u32(place)
     found |= Mask(1) << k
   })
