@@ -3,8 +3,13 @@
 
 pub data Window { start: u32 = 0, size: u32 = 0 }
 
-// How many slots it's worth adding to a window to take in one more entity.
-pub const slots_per_entity = 1024
+// How many slots it's worth adding to a window to take in one more entity. A small column can
+// afford more, and needs them, since other columns' entities are often looked up in it.
+fn slots_per_entity(count: Size) -> Int {
+  require count > 0
+
+  min(128 + (1 << 22) / count, 1024)
+}
 
 // The choice is made from at most this many of the entities.
 const sample_size = 512
@@ -16,7 +21,7 @@ pub fn window_around(entities: [u32]) -> Window {
   step = entities.size.ceil_div(sample_size)
   var sample = List.filled_by(entities.size / step, at => entities[at * step])
   sample.sort_by_int(entity => Int(entity))
-  (low, high) = best_run(sample, slots_per_entity * step)
+  (low, high) = best_run(sample, slots_per_entity(entities.size) * step)
 
   // The sample may have missed the run's ends. There's more room above, as numbers tend to rise.
   length = high - low

@@ -22,5 +22,5 @@ test "a window covers an entity, and its size follows their count" (first: u32, 
   for at, gap in gaps { entities.push(entities[at] +% u32(gap % 4000)) }
   window = window_around(entities)
   expect entities.any(entity => window.has(entity))
-  expect window.size <= 64 + entities.size * slots_per_entity * 21 / 16
+  expect window.size <= 64 + entities.size * 1024 * 21 / 16
 }
