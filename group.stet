@@ -54,7 +54,7 @@ pub fn Group.get_first(self, entity: Entity) -> edit A? { @first.get(entity) }
 pub fn Group.get_second(self, entity: Entity) -> edit B? { @second.get(entity) }
 
 // Stores an entity's value in the first column, and returns the one that it replaces.
-pub fn Group.insert_first(edit self, entity: Entity, take value: A) -> ignorable A? {
+pub inline fn Group.insert_first(edit self, entity: Entity, take value: A) -> ignorable A? {
   tested claim identical(@first.get(entity), some(old value))
   tested claim identical(result, (old @first).get(entity))
   tested claim @first.agrees_except(old @first, entity) and @second.agrees_with(old @second)
@@ -63,7 +63,7 @@ pub fn Group.insert_first(edit self, entity: Entity, take value: A) -> ignorable
 }
 
 // Stores an entity's value in the second column, and returns the one that it replaces.
-pub fn Group.insert_second(edit self, entity: Entity, take value: B) -> ignorable B? {
+pub inline fn Group.insert_second(edit self, entity: Entity, take value: B) -> ignorable B? {
   tested claim identical(@second.get(entity), some(old value))
   tested claim identical(result, (old @second).get(entity))
   tested claim @second.agrees_except(old @second, entity) and @first.agrees_with(old @first)
@@ -96,7 +96,7 @@ pub fn Group.remove_second(edit self, entity: Entity) -> ignorable B? {
 }
 
 // Removes an entity from both columns.
-pub fn Group.remove(edit self, entity: Entity) {
+pub inline fn Group.remove(edit self, entity: Entity) {
   place = @first.index.place_of(entity) else {
     _ = @second.remove(entity)
     return

@@ -51,7 +51,11 @@ inline fn PlaceTable.covers(self, entity: Entity) -> Bool { @offset(entity) < @w
 inline fn PlaceTable.can_hold(self, place: Place) -> Bool { @is_wide or place < narrow_vacant }
 
 pub inline fn PlaceTable.get(self, entity: Entity) -> Place? {
-  if not @covers(entity) { return @get_stray(entity) }
+  if not @covers(entity) {
+    hint.cold_path()
+    return @get_stray(entity)
+  }
+
   if @is_wide {
     slot = @slots.load_le32(4 * @offset(entity))
     if slot == wide_vacant { none } else { Int(slot) }
@@ -136,6 +140,7 @@ pub inline fn PlaceTable.set(edit self, entity: Entity, place: Place) {
   tested claim every other: Entity { other == entity or @get(other) == (old self).get(other) }
 
   if not @covers(entity) {
+    hint.cold_path()
     @set_stray(entity, place)
   } else if @is_wide {
     @slots.store_le32(4 * @offset(entity), u32(place))
@@ -149,6 +154,7 @@ pub inline fn PlaceTable.unset(edit self, entity: Entity) {
   tested claim every other: Entity { other == entity or @get(other) == (old self).get(other) }
 
   if not @covers(entity) {
+    hint.cold_path()
     @unset_stray(entity)
   } else if @is_wide {
     @slots.store_le32(4 * @offset(entity), wide_vacant)
@@ -164,7 +170,12 @@ pub inline fn PlaceTable.add_last(edit self, entities: [Entity]) {
   place = entities.size - 1
   entity = entities[place]
   @patience -= 1
-  if @covers(entity) and @can_hold(place) { @set(entity, place) } else { @add_misfit(entities) }
+  if @covers(entity) and @can_hold(place) {
+    @set(entity, place)
+  } else {
+    hint.cold_path()
+    @add_misfit(entities)
+  }
 }
 
 // The rare cases are kept out of line, so that the common ones are small enough to inline.
