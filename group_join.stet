@@ -42,42 +42,3 @@ pub fn Group.edit_columns<A: Owned, B: Owned, E>(
   self = Group.bind(first, second)
   if take failure is some(e) { fail e }
 }
-
-// Visits each entity in a set's front section that the filter allows, with its place. The front
-// drives the join, unless the filter requires a column that's smaller.
-fn each_in_front<E>(
-  set: EntitySet,
-  front_size: Size,
-  filter: Filter,
-  visit: fn(Entity, Size) fails E,
-) fails E {
-  if filter.required.any(required => required.entities.size < front_size) {
-    each_match([set], filter, (entity, [place]) => if place < front_size { visit(entity, place) })
-  } else if front_size < block_size and not filter.is_empty() {
-    for place, entity in set.entities[..front_size] {
-      if filter.allows(entity) { visit(entity, place) }
-    }
-  } else {
-    each_allowed(set.entities[..front_size], Sieve.new(filter, set, :joined(0), front_size), visit)
-  }
-}
-
-// Visits each of the driver's entities that the filter allows, with its place.
-simd fn each_allowed<E>(driver: [Entity], sieve: Sieve, visit: fn(Entity, Size) fails E) fails E {
-  simd512.enable()
-
-  if sieve.filter.is_empty() {
-    for place in 0..driver.size { visit(driver[place], place) }
-    return
-  }
-
-  var scratch = [u32(0); block_size]
-  for start in 0..driver.size by block_size {
-    allowed = sieve.allowed_in(block_at(driver, start), start, edit scratch)
-    if allowed.count_ones() >= block_size - 10 and start + block_size <= driver.size {
-      each_in_dense(allowed, k => visit(driver[start + k], start + k))
-    } else {
-      each_in(allowed, k => visit(driver[start + k], start + k))
-    }
-  }
-}

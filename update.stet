@@ -10,8 +10,9 @@ pub fn update<A: Owned, E>(
   visit: fn(Entity, edit A, edit Removals) fails E,
 ) fails E {
   var removals = Removals {}
-  failure = failure_of(() => each_match([column.index], filter, (entity, places) => {
-    visit(entity, edit column.packed[places[0]], edit removals)
+  size = column.size()
+  failure = failure_of(() => each_in_front(column.index, size, filter, (entity, place) => {
+    visit(entity, edit column.packed[place], edit removals)
   }))
 
   removals.apply(edit column)

@@ -1,6 +1,6 @@
 // Times the package's main operations. Build it with optimizations, and pass the number of
 // entities.
-import columns { Column, Entity, Group, join2, update2, without }
+import columns { Column, Entity, Group, join2, update, update2, without }
 import random
 import extra/timing
 
@@ -37,7 +37,7 @@ fn time_numbering(edit bench: timing.Bench, name: Str, count: Size, number: fn(S
 
 fn time_all(edit bench: timing.Bench, count: Entity) {
   positions = shuffled_column(count, 1, 1)
-  speeds = shuffled_column(count, 1, 2)
+  var speeds = shuffled_column(count, 1, 2)
   rare = shuffled_column(count, 100, 3)
   var group = Group.bind(positions, speeds)
   var plain_positions = List.filled(count, F32(1))
@@ -63,6 +63,11 @@ fn time_all(edit bench: timing.Bench, count: Entity) {
     var total = step
     group.join(without(rare), (_, position, speed) => total += position * speed)
     total
+  })
+
+  bench.time("update", steps, step => {
+    update(edit speeds, (_, edit speed, _) => speed += step)
+    speeds.get(0)
   })
 
   bench.time("join2 with 1%", steps, step => {
