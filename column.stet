@@ -6,11 +6,11 @@ import ./sparse/entity_set { EntitySet }
 // do inserts (amortized).
 pub type Column<T: Owned> { index: EntitySet, packed: List<T> }
   // There are no holes: each entity has the value at its place, and each value has an entity.
-  tested claim @packed.size == @index.entities.size
+  claim @packed.size == @index.entities.size
 
 pub fn Column.new() -> Column<T> {
-  tested claim result.size() == 0
-  tested claim every entity: Entity { result.get(entity) is none }
+  claim result.size() == 0
+  claim every entity: Entity { result.get(entity) is none }
 
   Column { index: EntitySet.new(), packed: [] }
 }
@@ -20,7 +20,7 @@ pub fn Column.size(self) -> Size { @packed.size }
 pub fn Column.is_empty(self) -> Bool { @packed.is_empty() }
 
 pub fn Column.has(self, entity: Entity) -> Bool {
-  tested claim result == (@get(entity) is not none)
+  claim result == (@get(entity) is not none)
 
   @index.has(entity)
 }
@@ -36,10 +36,10 @@ pub fn Column.values(self) -> edit [T] { @packed[..] }
 
 // Stores an entity's value, and returns the one that it replaces. A new entity goes at the end.
 pub inline fn Column.insert(edit self, entity: Entity, take value: T) -> ignorable T? {
-  tested claim identical(@get(entity), some(old value))
-  tested claim identical(result, (old self).get(entity))
-  tested claim @size() == (old self).size() + Int(result is none)
-  tested claim @agrees_except(old self, entity)
+  claim identical(@get(entity), some(old value))
+  claim identical(result, (old self).get(entity))
+  claim @size() == (old self).size() + Int(result is none)
+  claim @agrees_except(old self, entity)
 
   if @index.place_of(entity) is some(place) { return some(replace(edit @packed[place], value)) }
   @index.push(entity)
@@ -49,10 +49,10 @@ pub inline fn Column.insert(edit self, entity: Entity, take value: T) -> ignorab
 
 // Takes an entity's value out, if it has one. The last value moves into the gap.
 pub inline fn Column.remove(edit self, entity: Entity) -> ignorable T? {
-  tested claim @get(entity) is none
-  tested claim identical(result, (old self).get(entity))
-  tested claim @size() == (old self).size() - Int(result is not none)
-  tested claim @agrees_except(old self, entity)
+  claim @get(entity) is none
+  claim identical(result, (old self).get(entity))
+  claim @size() == (old self).size() - Int(result is not none)
+  claim @agrees_except(old self, entity)
 
   place = try @index.place_of(entity)
   @index.swap_remove(entity, place)
@@ -61,14 +61,15 @@ pub inline fn Column.remove(edit self, entity: Entity) -> ignorable T? {
 
 // Removes every value, and frees the column's memory.
 pub fn Column.clear(edit self) {
-  tested claim @size() == 0
+  claim @size() == 0
 
   self = Column.new()
 }
 
 // Moves an entity and its value from their place to another, by swapping with what's there.
 inline fn Column.move(edit self, entity: Entity, place: Size, other: Size) {
-  tested claim @agrees_with(old self)
+  proved require @index.place_of(entity) == place and other < @size()
+  claim @agrees_with(old self)
 
   if place == other { return }
   @index.swap(entity, place, other)
@@ -77,6 +78,14 @@ inline fn Column.move(edit self, entity: Entity, place: Size, other: Size) {
 
 // Has the effect of moving an entity to the place `via`, and removing it from there.
 inline fn Column.remove_via(edit self, entity: Entity, place: Size, via: Size) -> T {
+  proved require @index.place_of(entity) == place and place <= via < @size()
+  claim @get(entity) is none and @agrees_except(old self, entity)
+  claim @size() == (old self).size() - 1
+  claim every at in 0..@size() {
+    source = if at == via { @size() } else if at == place { via } else { at }
+    @index.entities[at] == (old self).index.entities[source]
+  }
+
   @index.swap_remove_via(entity, place, via)
   moved = @packed.swap_remove(via)
   if place == via { moved } else { replace(edit @packed[place], moved) }

@@ -7,9 +7,9 @@ pub type Group<A: Owned, B: Owned> {
   pub readonly second: Column<B>,
   pub readonly front_size: Size,
 }
-  tested claim fronts_match(@first.index, @second.index, @front_size)
+  claim fronts_match(@first.index, @second.index, @front_size)
   // No entity behind the front section is in both columns.
-  tested claim every place in @front_size..@first.index.entities.size {
+  claim every place in @front_size..@first.index.entities.size {
     not @second.index.has(@first.index.entities[place])
   }
 
@@ -19,7 +19,7 @@ pub fn Group.new() -> Group<A, B> {
 
 // Makes a group of two columns, and reorders them. It takes time in proportion to the smaller one.
 pub fn Group.bind(take first: Column<A>, take second: Column<B>) -> Group<A, B> {
-  tested claim result.first.agrees_with(old first) and result.second.agrees_with(old second)
+  claim result.first.agrees_with(old first) and result.second.agrees_with(old second)
 
   front_size = gather_front(edit first, edit second)
   Group { first, second, front_size }
@@ -32,19 +32,18 @@ pub fn Group.unbind(take self) -> (Column<A>, Column<B>) {
 
 // The front section: the entities that are in both columns.
 pub fn Group.entities(self) -> [Entity] {
-  tested claim every entity: Entity {
+  claim every entity: Entity {
     result.has(entity) == (@first.has(entity) and @second.has(entity))
   }
 
-  tested claim result == @first.entities()[..@front_size]
-    and result == @second.entities()[..@front_size]
+  claim result == @first.entities()[..@front_size] and result == @second.entities()[..@front_size]
 
   @first.entities()[..@front_size]
 }
 
 // Says whether an entity is in both columns.
 pub fn Group.has(self, entity: Entity) -> Bool {
-  tested claim result == (@first.has(entity) and @second.has(entity))
+  claim result == (@first.has(entity) and @second.has(entity))
 
   @first.index.place_of(entity) is some(place) and place < @front_size
 }
@@ -55,18 +54,18 @@ pub fn Group.get_second(self, entity: Entity) -> edit B? { @second.get(entity) }
 
 // Stores an entity's value in the first column, and returns the one that it replaces.
 pub inline fn Group.insert_first(edit self, entity: Entity, take value: A) -> ignorable A? {
-  tested claim identical(@first.get(entity), some(old value))
-  tested claim identical(result, (old @first).get(entity))
-  tested claim @first.agrees_except(old @first, entity) and @second.agrees_with(old @second)
+  claim identical(@first.get(entity), some(old value))
+  claim identical(result, (old @first).get(entity))
+  claim @first.agrees_except(old @first, entity) and @second.agrees_with(old @second)
 
   insert_bound(edit @first, edit @second, edit @front_size, entity, value)
 }
 
 // Stores an entity's value in the second column, and returns the one that it replaces.
 pub inline fn Group.insert_second(edit self, entity: Entity, take value: B) -> ignorable B? {
-  tested claim identical(@second.get(entity), some(old value))
-  tested claim identical(result, (old @second).get(entity))
-  tested claim @second.agrees_except(old @second, entity) and @first.agrees_with(old @first)
+  claim identical(@second.get(entity), some(old value))
+  claim identical(result, (old @second).get(entity))
+  claim @second.agrees_except(old @second, entity) and @first.agrees_with(old @first)
 
   insert_bound(edit @second, edit @first, edit @front_size, entity, value)
 }
@@ -79,24 +78,27 @@ pub fn Group.insert(edit self, entity: Entity, take first: A, take second: B) {
 
 // Takes an entity's value out of the first column, if it has one.
 pub fn Group.remove_first(edit self, entity: Entity) -> ignorable A? {
-  tested claim @first.get(entity) is none
-  tested claim identical(result, (old @first).get(entity))
-  tested claim @first.agrees_except(old @first, entity) and @second.agrees_with(old @second)
+  claim @first.get(entity) is none
+  claim identical(result, (old @first).get(entity))
+  claim @first.agrees_except(old @first, entity) and @second.agrees_with(old @second)
 
   remove_bound(edit @first, edit @second, edit @front_size, entity)
 }
 
 // Takes an entity's value out of the second column, if it has one.
 pub fn Group.remove_second(edit self, entity: Entity) -> ignorable B? {
-  tested claim @second.get(entity) is none
-  tested claim identical(result, (old @second).get(entity))
-  tested claim @second.agrees_except(old @second, entity) and @first.agrees_with(old @first)
+  claim @second.get(entity) is none
+  claim identical(result, (old @second).get(entity))
+  claim @second.agrees_except(old @second, entity) and @first.agrees_with(old @first)
 
   remove_bound(edit @second, edit @first, edit @front_size, entity)
 }
 
 // Removes an entity from both columns.
 pub inline fn Group.remove(edit self, entity: Entity) {
+  claim @first.get(entity) is none and @second.get(entity) is none
+  claim @first.agrees_except(old @first, entity) and @second.agrees_except(old @second, entity)
+
   place = @first.index.place_of(entity) else {
     _ = @second.remove(entity)
     return
@@ -136,7 +138,7 @@ inline fn insert_bound<T: Owned, U: Owned>(
 
 // Removes from either of a group's columns. A pair first leaves the front, so that the gap is
 // behind it.
-fn remove_bound<T: Owned, U: Owned>(
+inline fn remove_bound<T: Owned, U: Owned>(
   edit column: Column<T>,
   edit partner: Column<U>,
   edit front_size: Size,
@@ -159,12 +161,10 @@ fn gather_front<A: Owned, B: Owned>(edit first: Column<A>, edit second: Column<B
 }
 
 fn gather_along<T: Owned, U: Owned>(edit driver: Column<T>, edit partner: Column<U>) -> Size {
-  tested claim fronts_match(driver.index, partner.index, result)
-  tested claim every place in result..driver.size() {
-    not partner.index.has(driver.index.entities[place])
-  }
+  claim fronts_match(driver.index, partner.index, result)
+  claim every place in result..driver.size() { not partner.index.has(driver.index.entities[place]) }
 
-  tested claim driver.agrees_with(old driver) and partner.agrees_with(old partner)
+  claim driver.agrees_with(old driver) and partner.agrees_with(old partner)
 
   // Columns that a group has lent usually come back with their front intact.
   var front_size = matching_prefix(driver.entities(), partner.entities())
@@ -188,7 +188,7 @@ fn gather_along<T: Owned, U: Owned>(edit driver: Column<T>, edit partner: Column
 
 // Counts the entities that two lists begin with in common.
 simd fn matching_prefix(a: [Entity], b: [Entity]) -> Size {
-  tested claim result <= min(a.size, b.size) and a[..result] == b[..result]
+  claim result <= min(a.size, b.size) and a[..result] == b[..result]
 
   simd512.enable()
 

@@ -130,9 +130,9 @@ type Role = joined(Size) | required(Size)
 // Returns the smallest of the sets that a join requires. A tie goes to the earliest.
 fn choose_driver(sets: [read EntitySet], filter: Filter) -> (read EntitySet, Role) {
   require not sets.is_empty()
-  tested claim sets.all(set => result.0.entities.size <= set.entities.size)
-  tested claim filter.required.all(set => result.0.entities.size <= set.entities.size)
-  tested claim match result.1 {
+  claim sets.all(set => result.0.entities.size <= set.entities.size)
+  claim filter.required.all(set => result.0.entities.size <= set.entities.size)
+  claim match result.1 {
     :joined(at) => result.0.entities == sets[at].entities
     :required(at) => result.0.entities == filter.required[at].entities
   }

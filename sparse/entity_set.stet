@@ -4,14 +4,14 @@ import ./place_table { Entity, Place, PlaceTable, max_places }
 
 pub type EntitySet { pub readonly entities: List<Entity>, places: PlaceTable }
   // The list and the table are each other's inverse, so there's no hole and no entity is repeated.
-  tested claim @entities.size <= max_places
-  tested claim every place in 0..@entities.size { @places.get(@entities[place]) == place }
-  tested claim every entity: Entity {
+  claim @entities.size <= max_places
+  claim every place in 0..@entities.size { @places.get(@entities[place]) == place }
+  claim every entity: Entity {
     if @places.get(entity) is some(place) { place < @entities.size and @entities[place] == entity }
   }
 
 pub fn EntitySet.new() -> EntitySet {
-  tested claim result.entities.is_empty()
+  claim result.entities.is_empty()
 
   EntitySet { entities: [], places: PlaceTable.new() }
 }
@@ -32,7 +32,7 @@ pub inline fn EntitySet.find_block(
 
 pub inline fn EntitySet.push(edit self, entity: Entity) {
   require not @has(entity), @entities.size < max_places
-  tested claim @entities == old @entities + [entity]
+  claim @entities == old @entities + [entity]
 
   @entities.push(entity)
   @places.add_last(@entities)
@@ -43,14 +43,14 @@ pub inline fn EntitySet.push(edit self, entity: Entity) {
 
 // Removes an entity, and moves the last one into the gap.
 pub inline fn EntitySet.swap_remove(edit self, entity: Entity, place: Size) {
-  require place < @entities.size
+  proved require place < @entities.size and @entities[place] == entity
 
   @swap_remove_via(entity, place, place)
 }
 
 // Has the effect of swapping an entity to the place `via`, and removing it from there.
 pub inline fn EntitySet.swap_remove_via(edit self, entity: Entity, place: Size, via: Size) {
-  require place <= via < @entities.size
+  proved require place <= via < @entities.size and @entities[place] == entity
 
   moved = @entities[via]
   last = @entities.pop() else never
@@ -61,7 +61,7 @@ pub inline fn EntitySet.swap_remove_via(edit self, entity: Entity, place: Size, 
 
 // Swaps an entity with the one at another place.
 pub inline fn EntitySet.swap(edit self, entity: Entity, place: Size, other: Size) {
-  require place < @entities.size, other < @entities.size
+  proved require place < @entities.size and other < @entities.size and @entities[place] == entity
 
   put(edit @entities, edit @places, @entities[other], place)
   put(edit @entities, edit @places, entity, other)

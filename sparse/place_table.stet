@@ -27,8 +27,12 @@ pub type PlaceTable {
   // How many more entities have to be added before a stray may cause a rebuild.
   patience: Int,
 } where slots.size >= bytes_for(window, is_wide)
+  // There's a spare slot after the window's, which is always vacant.
+  claim every at in Int(@window.size) * (if @is_wide { 4 } else { 2 })..@slots.size {
+    @slots[at] == 0xff
+  }
 
-// There's a spare slot after the window's, which is always vacant and always has four bytes.
+// The spare slot has four bytes, even if the others have two.
 fn bytes_for(window: Window, is_wide: Bool) -> Size {
   if window.size == 0 {
     0
@@ -38,9 +42,22 @@ fn bytes_for(window: Window, is_wide: Bool) -> Size {
 }
 
 pub fn PlaceTable.new() -> PlaceTable {
-  tested claim every entity: Entity { result.get(entity) is none }
+  claim every entity: Entity { result.get(entity) is none }
 
   PlaceTable { window: Window {}, is_wide: false, slots: [], strays: Map(), patience: 0 }
+}
+
+// Whether a table gives each entity in a list its place there, and gives no other entity a place.
+spec fn PlaceTable.indexes(self, entities: [Entity]) -> Bool {
+  (every place in 0..entities.size { @get(entities[place]) == place }) and every entity: Entity {
+    if @get(entity) is some(place) { place < entities.size and entities[place] == entity }
+  }
+}
+
+spec fn has_no_repeats(entities: [Entity]) -> Bool {
+  every a in 0..entities.size {
+    every b in 0..a { entities[a] != entities[b] }
+  }
 }
 
 // Which slot is an entity's. For a number below the window this wraps, and so is too large.
@@ -136,8 +153,8 @@ fn PlaceTable.get_strays(self, block: [Entity], wanted: Mask, edit places: Place
 // Changes the place of an entity, to one that the table has had before.
 pub inline fn PlaceTable.set(edit self, entity: Entity, place: Place) {
   require @can_hold(place)
-  tested claim @get(entity) == place
-  tested claim every other: Entity { other == entity or @get(other) == (old self).get(other) }
+  claim @get(entity) == place
+  claim every other: Entity { other == entity or @get(other) == (old self).get(other) }
 
   if not @covers(entity) {
     hint.cold_path()
@@ -150,8 +167,8 @@ pub inline fn PlaceTable.set(edit self, entity: Entity, place: Place) {
 }
 
 pub inline fn PlaceTable.unset(edit self, entity: Entity) {
-  tested claim @get(entity) is none
-  tested claim every other: Entity { other == entity or @get(other) == (old self).get(other) }
+  claim @get(entity) is none
+  claim every other: Entity { other == entity or @get(other) == (old self).get(other) }
 
   if not @covers(entity) {
     hint.cold_path()
@@ -166,6 +183,9 @@ pub inline fn PlaceTable.unset(edit self, entity: Entity) {
 // Takes in the entity that has just been pushed on the packed list.
 pub inline fn PlaceTable.add_last(edit self, entities: [Entity]) {
   require 0 < entities.size <= max_places
+  proved require @indexes(entities[..entities.size - 1])
+    and @get(entities[entities.size - 1]) is none
+  claim @indexes(entities)
 
   place = entities.size - 1
   entity = entities[place]
@@ -197,6 +217,10 @@ fn PlaceTable.unset_stray(edit self, entity: Entity) {
 
 fn PlaceTable.add_misfit(edit self, entities: [Entity]) {
   require 0 < entities.size <= max_places
+  proved require not (@covers(entities[entities.size - 1]) and @can_hold(entities.size - 1))
+  proved require @indexes(entities[..entities.size - 1])
+    and @get(entities[entities.size - 1]) is none
+  claim @indexes(entities)
 
   hint.no_inline()
 
@@ -216,6 +240,7 @@ fn PlaceTable.add_misfit(edit self, entities: [Entity]) {
 // saves a rebuild. There mustn't be any strays, since the new slots would hide them.
 fn PlaceTable.extend_to(edit self, entity: Entity) {
   require @strays.is_empty(), not @covers(entity)
+  claim every other: Entity { @get(other) == (old self).get(other) }
 
   size = min(@offset(entity) + @offset(entity) / 16 + 32, Int(u32.max_value()))
   window = Window { ..@window, size: u32(size) }
@@ -226,6 +251,8 @@ fn PlaceTable.extend_to(edit self, entity: Entity) {
 // Starts again from the packed list, with a new window.
 fn PlaceTable.rebuild(edit self, entities: [Entity]) {
   require 0 < entities.size <= max_places
+  proved require has_no_repeats(entities)
+  claim @indexes(entities)
 
   window = window_around(entities)
   is_wide = entities.size > narrow_vacant
@@ -234,7 +261,11 @@ fn PlaceTable.rebuild(edit self, entities: [Entity]) {
   slots.grow_to(bytes_for(window, is_wide), 0xff)
 
   self = PlaceTable { window, is_wide, slots, strays: Map(), patience: 0 }
-  for place, entity in entities { @set(entity, place) }
+  for place, entity in entities {
+    invariant @indexes(entities[..place])
+
+    @set(entity, place)
+  }
 
   // The wait is in proportion to this work, which keeps an insert's amortized time constant.
   @patience = entities.size / 8 + Int(window.size) / 4096 + @strays.size
