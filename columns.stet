@@ -4,7 +4,6 @@ pub module
 
 part column, filter, sieve, walk, join, removals, update, group, group_join
 
-import cpu/simd512
 import ./sparse/block { Mask, Places, all_of, block_at, block_size, each_in, each_in_dense }
 import ./sparse/place_table
 

@@ -190,8 +190,6 @@ fn gather_along<T: Owned, U: Owned>(edit driver: Column<T>, edit partner: Column
 simd fn matching_prefix(a: [Entity], b: [Entity]) -> Size {
   claim result <= min(a.size, b.size) and a[..result] == b[..result]
 
-  simd512.enable()
-
   size = min(a.size, b.size)
   var at: Size = 0
   while at + block_size <= size {

@@ -24,8 +24,6 @@ fn each_in_front<E>(
 
 // Visits each of the driver's entities that the filter allows, with its place.
 simd fn each_allowed<E>(driver: [Entity], sieve: Sieve, visit: fn(Entity, Size) fails E) fails E {
-  simd512.enable()
-
   if sieve.filter.is_empty() {
     for place in 0..driver.size { visit(driver[place], place) }
     return

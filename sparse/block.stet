@@ -1,6 +1,4 @@
 // Joins work on blocks of up to 64 entities, so that a test of each takes a bit and not a branch.
-import masks
-
 pub const block_size = 64
 
 // Some of a block's entities. Bit k stands for the one at position k.
@@ -19,15 +17,6 @@ pub inline fn all_of(block: [u32]) -> Mask {
   require 0 < block.size <= block_size
 
   Mask.max_value() >> (block_size - block.size)
-}
-
-// Returns the mask of the positions that pass a test. With AVX-512, each quarter is one comparison,
-// which is far less work than bitmask_x64 does.
-pub inline fn mask_of(passes: fn(masks.Lane64) -> Bool) -> Mask {
-  Mask(masks.bitmask_x16(k => passes(k)))
-    | (Mask(masks.bitmask_x16(k => passes(16 + k))) << 16)
-    | (Mask(masks.bitmask_x16(k => passes(32 + k))) << 32)
-    | (Mask(masks.bitmask_x16(k => passes(48 + k))) << 48)
 }
 
 // Visits the positions that are in a mask, in order.

@@ -2,10 +2,8 @@
 //
 // It has a slot for each number in a window, so a lookup there is one load. The window follows the
 // entities as their numbers move on. The few that are outside it, the strays, are kept in a Map.
-import hint
-import cpu/simd
-import cpu/simd512
-import ./block { Mask, Places, block_size, each_in, mask_of }
+import masks
+import ./block { Mask, Places, block_size, each_in }
 import ./window { Window, window_around }
 
 pub type Entity = u32
@@ -21,7 +19,7 @@ pub type Place = Int where 0 <= it < max_places
 pub type PlaceTable {
   window: Window,
   is_wide: Bool,
-  // These are bytes so that vector code can read them, four at a time.
+  // These are bytes, so that one list serves for both widths.
   slots: List<u8>,
   strays: Map<Entity, Place>,
   // How many more entities have to be added before a stray may cause a rebuild.
@@ -32,13 +30,9 @@ pub type PlaceTable {
     @slots[at] == 0xff
   }
 
-// The spare slot has four bytes, even if the others have two.
 fn bytes_for(window: Window, is_wide: Bool) -> Size {
-  if window.size == 0 {
-    0
-  } else {
-    Int(window.size) * (if is_wide { 4 } else { 2 }) + 4
-  }
+  if window.size == 0 { return 0 }
+  (Int(window.size) + 1) * (if is_wide { 4 } else { 2 })
 }
 
 pub fn PlaceTable.new() -> PlaceTable {
@@ -68,10 +62,7 @@ inline fn PlaceTable.covers(self, entity: Entity) -> Bool { @offset(entity) < @w
 inline fn PlaceTable.can_hold(self, place: Place) -> Bool { @is_wide or place < narrow_vacant }
 
 pub inline fn PlaceTable.get(self, entity: Entity) -> Place? {
-  if not @covers(entity) {
-    hint.cold_path()
-    return @get_stray(entity)
-  }
+  if not @covers(entity) { return @strays.get(entity) }
 
   if @is_wide {
     slot = @slots.load_le32(4 * @offset(entity))
@@ -97,8 +88,6 @@ pub inline fn PlaceTable.get_block(
 }
 
 fn PlaceTable.get_short_block(self, block: [Entity], wanted: Mask, edit places: Places) -> Mask {
-  hint.no_inline()
-
   var padded = [@window.start; block_size]
   padded[..block.size].copy_from(block)
   @get_full_block(padded, wanted, edit places)
@@ -112,9 +101,6 @@ simd fn PlaceTable.get_full_block(
 ) -> Mask {
   require block.size == block_size
 
-  simd.enable_gathers()
-  simd512.enable()
-
   if @window.size == 0 { return @get_strays(block, wanted, edit places) }
 
   // An entity that's outside the window reads the spare slot.
@@ -125,13 +111,13 @@ simd fn PlaceTable.get_full_block(
   if @is_wide {
     for k in 0..block_size { places[k] = @slots.load_le32(4 * Int(offsets[k])) }
   } else {
-    for k in 0..block_size { places[k] = @slots.load_le32(2 * Int(offsets[k])) & 0xffff }
+    for k in 0..block_size { places[k] = @slots.load_le16(2 * Int(offsets[k])) }
     vacant = narrow_vacant
   }
 
-  var found = mask_of(k => places[k] < vacant)
+  var found = masks.bitmask_x64(k => places[k] < vacant)
   if not @strays.is_empty() {
-    outside = mask_of(k => offsets[k] == spare) & wanted
+    outside = masks.bitmask_x64(k => offsets[k] == spare) & wanted
     if outside != 0 { found |= @get_strays(block, outside, edit places) }
   }
 
@@ -139,8 +125,6 @@ simd fn PlaceTable.get_full_block(
 }
 
 fn PlaceTable.get_strays(self, block: [Entity], wanted: Mask, edit places: Places) -> Mask {
-  hint.no_inline()
-
   var found: Mask = 0
   each_in(wanted, k => if @strays.get(block[k]) is some(place) {
     places[k] = u32(place)
@@ -157,8 +141,7 @@ pub inline fn PlaceTable.set(edit self, entity: Entity, place: Place) {
   claim every other: Entity { other == entity or @get(other) == (old self).get(other) }
 
   if not @covers(entity) {
-    hint.cold_path()
-    @set_stray(entity, place)
+    @strays[entity] = place
   } else if @is_wide {
     @slots.store_le32(4 * @offset(entity), u32(place))
   } else {
@@ -171,8 +154,7 @@ pub inline fn PlaceTable.unset(edit self, entity: Entity) {
   claim every other: Entity { other == entity or @get(other) == (old self).get(other) }
 
   if not @covers(entity) {
-    hint.cold_path()
-    @unset_stray(entity)
+    @strays.swap_remove(entity)
   } else if @is_wide {
     @slots.store_le32(4 * @offset(entity), wide_vacant)
   } else {
@@ -190,39 +172,16 @@ pub inline fn PlaceTable.add_last(edit self, entities: [Entity]) {
   place = entities.size - 1
   entity = entities[place]
   @patience -= 1
-  if @covers(entity) and @can_hold(place) {
-    @set(entity, place)
-  } else {
-    hint.cold_path()
-    @add_misfit(entities)
-  }
+  if @covers(entity) and @can_hold(place) { @set(entity, place) } else { @add_misfit(entities) }
 }
 
-// The rare cases are kept out of line, so that the common ones are small enough to inline.
-
-fn PlaceTable.get_stray(self, entity: Entity) -> Place? {
-  hint.no_inline()
-  @strays.get(entity)
-}
-
-fn PlaceTable.set_stray(edit self, entity: Entity, place: Place) {
-  hint.no_inline()
-  @strays[entity] = place
-}
-
-fn PlaceTable.unset_stray(edit self, entity: Entity) {
-  hint.no_inline()
-  @strays.swap_remove(entity)
-}
-
+// Takes in an entity that's outside the window, or whose place doesn't fit in a slot.
 fn PlaceTable.add_misfit(edit self, entities: [Entity]) {
   require 0 < entities.size <= max_places
   proved require not (@covers(entities[entities.size - 1]) and @can_hold(entities.size - 1))
   proved require @indexes(entities[..entities.size - 1])
     and @get(entities[entities.size - 1]) is none
   claim @indexes(entities)
-
-  hint.no_inline()
 
   place = entities.size - 1
   entity = entities[place]
