@@ -43,7 +43,7 @@ An `Entity` is any u32 that you choose. Lookups and removals take constant time,
 | `entities()`, `values()` | The packed arrays, in the same order. You can change the values. |
 | `size()`, `is_empty()`, `clear()` | As on a list. |
 
-The index takes 16 KB for each block of 4,096 entity numbers that the column has used, and keeps it until `clear`. So keep your numbers close together, and reuse them if you can. A column holds at most 2^32 - 1 values.
+The index has a slot for each number in one range, around most of the column's entities. A slot takes two bytes, or four once the column has over 65,535 values. Entities outside the range go in a hash table, and joins on those are three to five times slower. So keep your numbers close together. You can reuse them or keep counting up, since an insert now and then rebuilds the index around the entities that are there. Removals free no memory, but `clear` does. A column holds at most 2^32 - 1 values.
 
 ## Joins
 | Columns | To read | To edit and remove | The visitor gets |
@@ -78,19 +78,36 @@ These are for 10,000 entities with an F32 in each column, inserted in random ord
 
 | One pass | Time |
 |-|-:|
-| A loop over two plain lists | 1.2 µs |
-| `group.update` | 1.2 µs |
-| `group.update` with a filter | 16 µs |
-| `update2` | 23 µs |
+| A loop over two plain lists | 1.3 µs |
+| `group.update` | 1.3 µs |
+| `group.update` that excludes 1% | 2.5 µs |
+| `update2` | 19 µs |
+| `update2`, with numbers in two distant ranges | 53 µs |
+| `update2`, with numbers from all over the u32 range | 92 µs |
 | `join2` with a column of 100 entities | 0.2 µs |
+
+bench/simulation.stet is a whole world of eight columns. Each frame runs five joins, looks up 5% of the entities, and replaces 1%. Run it with `stet build bench/simulation.stet -o tmp/simulation && tmp/simulation 50000 4000 reused`.
+
+| Entities | Frames | Numbers | Time | Peak memory |
+|-:|-:|-|-:|-:|
+| 50,000 | 4,000 | `reused` | 1.3 s | 3.6 MB |
+| 50,000 | 4,000 | `fresh` | 1.6 s | 8.8 MB |
+| 5,000 | 40,000 | `reused` | 1.0 s | 0.6 MB |
+| 5,000 | 40,000 | `fresh` | 1.1 s | 1.7 MB |
+
+All these times are from a machine with AVX-512.
 
 ## What's proved, and what's tested
 These are proved, for calls that return:
 - A column has no holes, and holds no entity twice.
-- Inserting or removing a value, in a column or in one column of a group, does just that, and leaves every other value as it was. Binding changes no value.
+- Inserting or removing a value, in a column or in one column of a group, does just that, and leaves every other value as it was. So does removing an entity from both of a group's columns. Binding changes no value.
 - A group's front section holds exactly the entities that are in both columns, in the same order.
-- `join2` and `group.join`, with one required and one excluded column in the filter, visit only matches, and give each its own values.
 
-The proofs are checked for columns of Int or F32, and for the visitors that this project passes. Bounds that the compiler doesn't prove are checked at run time.
+The proofs are checked for columns of Int, and for the visitors that this project passes. Bounds that the compiler doesn't prove are checked at run time.
 
-The rest is only tested, mostly against plain Maps: that a join misses no match and visits none twice, what the other joins visit, that the smallest required column drives a join, and that removals take effect after it.
+The rest is only tested, mostly against plain Maps and a plain version that also fixes every order:
+- A join visits each match once, with its own values, and visits nothing else.
+- The smallest required column drives a join, and removals take effect after it.
+- The index's range covers the largest run of entities, and follows numbers that count up.
+
+Tests run vector code a lane at a time, so test/simulation.sh also checks the built simulation, with up to a million entities. The bounds on time are neither proved nor tested.

@@ -134,7 +134,7 @@ fn PlaceTable.get_strays(self, block: [Entity], wanted: Mask, edit places: Place
   found
 }
 
-// Changes the place of an entity, to one that the table has had before.
+// Gives an entity a place, and leaves the window and the slots' width as they are.
 pub inline fn PlaceTable.set(edit self, entity: Entity, place: Place) {
   require @can_hold(place)
   claim @get(entity) == place
