@@ -14,6 +14,8 @@ pub type Group<A: Owned, B: Owned> {
   }
 
 pub fn Group.new() -> Group<A, B> {
+  claim result.first.size() == 0 and result.second.size() == 0
+
   Group { first: Column.new(), second: Column.new(), front_size: 0 }
 }
 
@@ -26,6 +28,8 @@ pub fn Group.bind(take first: Column<A>, take second: Column<B>) -> Group<A, B> 
 }
 
 pub fn Group.unbind(take self) -> (Column<A>, Column<B>) {
+  claim identical(result.0, @first) and identical(result.1, @second)
+
   Group { first, second, .. } = take self
   (first, second)
 }
@@ -72,6 +76,10 @@ pub inline fn Group.insert_second(edit self, entity: Entity, take value: B) -> i
 
 // Stores an entity's values in both columns.
 pub fn Group.insert(edit self, entity: Entity, take first: A, take second: B) {
+  claim identical(@first.get(entity), some(old first))
+  claim identical(@second.get(entity), some(old second))
+  claim @first.agrees_except(old @first, entity) and @second.agrees_except(old @second, entity)
+
   _ = @insert_first(entity, first)
   _ = @insert_second(entity, second)
 }
