@@ -1,5 +1,5 @@
 // A sparse set: a packed list of entities, and a table that finds each one's place in it.
-import ./block { Mask, Places }
+import ./block { Mask, Places, block_size }
 import ./place_table { Entity, Place, PlaceTable, max_places }
 
 pub type EntitySet { pub readonly entities: List<Entity>, places: PlaceTable }
@@ -27,6 +27,15 @@ pub inline fn EntitySet.find_block(
   wanted: Mask,
   edit places: Places,
 ) -> Mask {
+  claim every k in 0..block_size {
+    if not has_bit(wanted, k) {
+      not has_bit(result, k)
+    } else if k < block.size {
+      has_bit(result, k) == @has(block[k])
+        and (not has_bit(result, k) or @place_of(block[k]) == Int(places[k]))
+    }
+  }
+
   @places.get_block(block, wanted, edit places)
 }
 

@@ -73,6 +73,17 @@ pub inline fn PlaceTable.get(self, entity: Entity) -> Place? {
   }
 }
 
+// Whether a block's lookups gave the answers that `get` gives for its wanted entities.
+spec fn PlaceTable.finds(self, block: [Entity], wanted: Mask, found: Mask, places: Places) -> Bool {
+  every k in 0..block_size {
+    if not has_bit(wanted, k) {
+      not has_bit(found, k)
+    } else if k < block.size {
+      @get(block[k]) == if has_bit(found, k) { some(Int(places[k])) } else { none }
+    }
+  }
+}
+
 // Returns which of the wanted entities in a block have a place, and writes those places.
 pub inline fn PlaceTable.get_block(
   self,
@@ -80,6 +91,8 @@ pub inline fn PlaceTable.get_block(
   wanted: Mask,
   edit places: Places,
 ) -> Mask {
+  claim @finds(block, wanted, result, places)
+
   if block.size == block_size {
     @get_full_block(block, wanted, edit places)
   } else {
@@ -88,6 +101,8 @@ pub inline fn PlaceTable.get_block(
 }
 
 fn PlaceTable.get_short_block(self, block: [Entity], wanted: Mask, edit places: Places) -> Mask {
+  claim @finds(block, wanted, result, places)
+
   var padded = [@window.start; block_size]
   padded[..block.size].copy_from(block)
   @get_full_block(padded, wanted, edit places)
@@ -100,6 +115,7 @@ simd fn PlaceTable.get_full_block(
   edit places: Places,
 ) -> Mask {
   require block.size == block_size
+  claim @finds(block, wanted, result, places)
 
   if @window.size == 0 { return @get_strays(block, wanted, edit places) }
 
@@ -125,10 +141,29 @@ simd fn PlaceTable.get_full_block(
 }
 
 fn PlaceTable.get_strays(self, block: [Entity], wanted: Mask, edit places: Places) -> Mask {
+  proved require block.size == block_size
+  claim every k in 0..block_size {
+    if has_bit(wanted, k) and @strays.get(block[k]) is some(place) {
+      has_bit(result, k) and places[k] == place
+    } else {
+      not has_bit(result, k) and places[k] == (old places)[k]
+    }
+  }
+
   var found: Mask = 0
-  each_in(wanted, k => if @strays.get(block[k]) is some(place) {
-    places[k] = u32(place)
-    found |= Mask(1) << k
+  each_in(wanted, k => {
+    invariant every j in 0..block_size {
+      if j < k and has_bit(wanted, j) and @strays.get(block[j]) is some(place) {
+        has_bit(found, j) and places[j] == place
+      } else {
+        not has_bit(found, j) and places[j] == (old places)[j]
+      }
+    }
+
+    if @strays.get(block[k]) is some(place) {
+      places[k] = u32(place)
+      found |= Mask(1) << k
+    }
   })
 
   found
