@@ -5,20 +5,40 @@ part of columns
 pub type Filter { required: List<read EntitySet> = [], excluded: List<read EntitySet> = [] }
 
 // Returns a filter that allows every entity.
-pub fn Filter.new() -> Filter { Filter {} }
+pub fn Filter.new() -> Filter {
+  claim every entity: Entity { result.allows(entity) }
+
+  Filter {}
+}
 
 // Returns a filter that allows only the entities in a column.
-pub fn having<T: Owned>(column: Column<T>) -> Filter { Filter.new().having(column) }
+pub fn having<T: Owned>(column: Column<T>) -> Filter {
+  claim every entity: Entity { result.allows(entity) == column.has(entity) }
+
+  Filter.new().having(column)
+}
 
 // Returns a filter that allows only the entities that aren't in a column.
-pub fn without<T: Owned>(column: Column<T>) -> Filter { Filter.new().without(column) }
+pub fn without<T: Owned>(column: Column<T>) -> Filter {
+  claim every entity: Entity { result.allows(entity) == not column.has(entity) }
+
+  Filter.new().without(column)
+}
 
 pub fn Filter.having<T: Owned>(take self, column: Column<T>) -> Filter {
+  claim every entity: Entity {
+    result.allows(entity) == (@allows(entity) and column.has(entity))
+  }
+
   @required.push(column.index)
   self
 }
 
 pub fn Filter.without<T: Owned>(take self, column: Column<T>) -> Filter {
+  claim every entity: Entity {
+    result.allows(entity) == (@allows(entity) and not column.has(entity))
+  }
+
   @excluded.push(column.index)
   self
 }

@@ -10,9 +10,42 @@ type Sieve {
   struck: List<Mask> = [],
 }
 
+// Whether a sieve was made for a walk along these entities.
+spec fn Sieve.is_for(self, driver: [Entity]) -> Bool {
+  @size == driver.size
+    and @role.skips_safely(@filter, driver)
+    and @has_struck(@filter.excluded, driver)
+}
+
+// Whether the struck entities are exactly the driver's that are in a rare one of these sets.
+spec fn Sieve.has_struck(self, sets: [read EntitySet], driver: [Entity]) -> Bool {
+  every place in 0..driver.size {
+    @is_struck(place) == any set in sets { @is_rare(set) and set.has(driver[place]) }
+  }
+}
+
+spec fn Sieve.is_struck(self, place: Int) -> Bool {
+  @struck.get(place / block_size) is some(mask) and has_bit(mask, place % block_size)
+}
+
+// The driver's entities aren't looked up in the required column that has its role.
+spec fn Role.skips_safely(self, filter: Filter, driver: [Entity]) -> Bool {
+  every at, set in filter.required {
+    if self == :required(at) {
+      every entity in driver { set.has(entity) }
+    }
+  }
+}
+
 inline fn Sieve.new(filter: Filter, driver: EntitySet, role: Role, size: Size) -> Sieve {
+  proved require size <= driver.entities.size and role.skips_safely(filter, driver.entities[..size])
+  claim result.is_for(driver.entities[..size])
+  claim identical(result.filter, filter) and result.role == role
+
   var sieve = Sieve { filter, role, size }
-  for set in filter.excluded {
+  for at, set in filter.excluded {
+    invariant sieve.has_struck(filter.excluded[..at], driver.entities[..size])
+
     if sieve.is_rare(set) { sieve.strike(set, driver) }
   }
 
@@ -23,30 +56,92 @@ inline fn Sieve.new(filter: Filter, driver: EntitySet, role: Role, size: Size) -
 inline fn Sieve.is_rare(self, set: EntitySet) -> Bool { set.entities.size < @size / 4 }
 
 fn Sieve.strike(edit self, excluded: EntitySet, driver: EntitySet) {
+  proved require @size <= driver.entities.size
+  claim every place in 0..@size {
+    @is_struck(place) == ((old self).is_struck(place) or excluded.has(driver.entities[place]))
+  }
+
   @struck.grow_to(@size.ceil_div(block_size), 0)
   var places = [u32(0); block_size]
   for start in 0..excluded.entities.size by block_size {
+    invariant @has_struck_up_to(old self, excluded, driver, start)
+
     block = block_at(excluded.entities, start)
-    each_in(driver.find_block(block, all_of(block), edit places), k => {
-      place = Int(places[k])
-      if place < @size {
-        @struck[place / block_size] |= Mask(1) << (place % block_size)
+    found = driver.find_block(block, all_of(block), edit places)
+    prove every place in 0..@size {
+      if excluded.place_of(driver.entities[place]) is some(at)
+          and start <= at < start + block_size {
+        block[at - start] == driver.entities[place]
+          and has_bit(found, at - start)
+          and places[at - start] == place
       }
+    }
+
+    each_in(found, k => {
+      invariant @has_struck_up_to(old self, excluded, driver, start + k)
+
+      place = Int(places[k])
+      prove driver.entities[place] == excluded.entities[start + k]
+      if place < @size { @strike_place(place) }
     })
   }
 }
 
+inline fn Sieve.strike_place(edit self, place: Size) {
+  claim every other in 0..@size {
+    @is_struck(other) == (other == place or (old self).is_struck(other))
+  }
+
+  @struck[place / block_size] |= Mask(1) << (place % block_size)
+}
+
+// Whether the entities before a place in an excluded set have been struck, and no others.
+spec fn Sieve.has_struck_up_to(
+  self,
+  before: Sieve,
+  excluded: EntitySet,
+  driver: EntitySet,
+  end: Int,
+) -> Bool {
+  @size <= driver.entities.size and every place in 0..@size {
+    @is_struck(place)
+      == (before.is_struck(place)
+        or (excluded.place_of(driver.entities[place]) is some(at) and at < end))
+  }
+}
+
 // Returns which entities the filter allows, in the driver's block that starts at a place.
-inline fn Sieve.allowed_in(self, block: [Entity], start: Size, edit scratch: Places) -> Mask {
+inline fn Sieve.allowed_in(self, driver: [Entity], start: Size, edit scratch: Places) -> Mask {
+  proved require @is_for(driver) and start % block_size == 0
+  claim every k in 0..block_size {
+    has_bit(result, k) == (start + k < driver.size and @filter.allows(driver[start + k]))
+  }
+
+  block = block_at(driver, start)
   var allowed = all_of(block)
   if not @struck.is_empty() { allowed &= ~@struck[start / block_size] }
   for at, set in @filter.required {
+    invariant every k in 0..block_size {
+      has_bit(allowed, k)
+        == (k < block.size
+          and not @is_struck(start + k)
+          and every passed in @filter.required[..at] { passed.has(block[k]) })
+    }
+
     if allowed != 0 and @role != :required(at) {
       allowed = set.find_block(block, allowed, edit scratch)
     }
   }
 
-  for set in @filter.excluded {
+  spec required = allowed
+  for at, set in @filter.excluded {
+    invariant every k in 0..block_size {
+      has_bit(allowed, k)
+        == (k < block.size
+          and has_bit(required, k)
+          and every passed in @filter.excluded[..at] { not passed.has(block[k]) })
+    }
+
     if allowed != 0 and not @is_rare(set) {
       allowed &= ~set.find_block(block, allowed, edit scratch)
     }

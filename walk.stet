@@ -11,6 +11,8 @@ fn each_in_front<E>(
   filter: Filter,
   visit: fn(Entity, Size) fails E,
 ) fails E {
+  proved require front_size <= set.entities.size
+
   if filter.required.any(required => required.entities.size < front_size) {
     each_match([set], filter, (entity, [place]) => if place < front_size { visit(entity, place) })
   } else if front_size < block_size and not filter.is_empty() {
@@ -24,6 +26,8 @@ fn each_in_front<E>(
 
 // Visits each of the driver's entities that the filter allows, with its place.
 simd fn each_allowed<E>(driver: [Entity], sieve: Sieve, visit: fn(Entity, Size) fails E) fails E {
+  proved require sieve.is_for(driver)
+
   if sieve.filter.is_empty() {
     for place in 0..driver.size { visit(driver[place], place) }
     return
@@ -31,7 +35,7 @@ simd fn each_allowed<E>(driver: [Entity], sieve: Sieve, visit: fn(Entity, Size) 
 
   var scratch = [u32(0); block_size]
   for start in 0..driver.size by block_size {
-    allowed = sieve.allowed_in(block_at(driver, start), start, edit scratch)
+    allowed = sieve.allowed_in(driver, start, edit scratch)
     if allowed.count_ones() >= block_size - 10 and start + block_size <= driver.size {
       each_in_dense(allowed, k => visit(driver[start + k], start + k))
     } else {
@@ -101,8 +105,10 @@ inline fn Matches.find(
   driver: [Entity],
   start: Size,
 ) {
+  proved require sieve.is_for(driver) and start % block_size == 0
+
   block = block_at(driver, start)
-  var mask = sieve.allowed_in(block, start, edit @places[0])
+  var mask = sieve.allowed_in(driver, start, edit @places[0])
   for at in 0..n {
     if sieve.role == :joined(at) {
       // Only the positions past the end of the last block can wrap, and those are never read.
