@@ -2,7 +2,7 @@
 
 pub module
 
-part column, filter, sieve, walk, join, removals, update, group, group_join
+part column, filter, matches, sieve, walk, join, removals, update, group, group_join
 
 import ./sparse/block { Mask, Places, all_of, block_at, block_size, each_in, each_in_dense }
 import ./sparse/place_table

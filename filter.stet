@@ -7,6 +7,7 @@ pub type Filter { required: List<read EntitySet> = [], excluded: List<read Entit
 // Returns a filter that allows every entity.
 pub fn Filter.new() -> Filter {
   claim every entity: Entity { result.allows(entity) }
+  claim every joined: List<Entity> { result.driver(joined) == joined }
 
   Filter {}
 }
@@ -14,6 +15,7 @@ pub fn Filter.new() -> Filter {
 // Returns a filter that allows only the entities in a column.
 pub fn having<T: Owned>(column: Column<T>) -> Filter {
   claim every entity: Entity { result.allows(entity) == column.has(entity) }
+  claim every joined: List<Entity> { result.driver(joined) == shorter(joined, column.entities()) }
 
   Filter.new().having(column)
 }
@@ -21,6 +23,7 @@ pub fn having<T: Owned>(column: Column<T>) -> Filter {
 // Returns a filter that allows only the entities that aren't in a column.
 pub fn without<T: Owned>(column: Column<T>) -> Filter {
   claim every entity: Entity { result.allows(entity) == not column.has(entity) }
+  claim every joined: List<Entity> { result.driver(joined) == joined }
 
   Filter.new().without(column)
 }
@@ -28,6 +31,10 @@ pub fn without<T: Owned>(column: Column<T>) -> Filter {
 pub fn Filter.having<T: Owned>(take self, column: Column<T>) -> Filter {
   claim every entity: Entity {
     result.allows(entity) == (@allows(entity) and column.has(entity))
+  }
+
+  claim every joined: List<Entity> {
+    result.driver(joined) == shorter(@driver(joined), column.entities())
   }
 
   @required.push(column.index)
@@ -38,6 +45,8 @@ pub fn Filter.without<T: Owned>(take self, column: Column<T>) -> Filter {
   claim every entity: Entity {
     result.allows(entity) == (@allows(entity) and not column.has(entity))
   }
+
+  claim every joined: List<Entity> { result.driver(joined) == @driver(joined) }
 
   @excluded.push(column.index)
   self

@@ -83,6 +83,13 @@ inline fn places_in<n>(
   entity: Entity,
   place: Size,
 ) -> [Size; n]? {
+  proved require every at in 0..n {
+    if role == :joined(at) { sets[at].place_of(entity) == place }
+  }
+
+  claim (result is not none) == every set in sets { set.has(entity) }
+  claim if result is some(places) { are_places(sets, entity, places) }
+
   var places: [Size; n] = [0; n]
   for at in 0..n {
     places[at] = if role == :joined(at) { place } else { try sets[at].place_of(entity) }
@@ -97,6 +104,21 @@ const batch_size = 4
 // The matches in one of the driver's blocks, and their places in each of a join's n sets.
 type Matches<n> { mask: Mask, places: [Places; n] }
 
+// Whether these are the matches in the block that begins at a place, and their true places.
+spec fn Matches.are_in_block(
+  self,
+  sets: [read EntitySet; n],
+  filter: Filter,
+  driver: [Entity],
+  start: Int,
+) -> Bool {
+  marks_matches(@mask, sets, filter, driver, start) and every k in 0..block_size {
+    if has_bit(@mask, k) {
+      every at in 0..n { sets[at].place_of(driver[start + k]) == Int(@places[at][k]) }
+    }
+  }
+}
+
 // Starts again with the block that begins at a place.
 inline fn Matches.find(
   edit self,
@@ -106,10 +128,28 @@ inline fn Matches.find(
   start: Size,
 ) {
   proved require sieve.is_for(driver) and start % block_size == 0
+  proved require every at in 0..n {
+    if sieve.role == :joined(at) { sets[at].entities == driver }
+  }
+
+  claim @are_in_block(sets, sieve.filter, driver, start)
 
   block = block_at(driver, start)
   var mask = sieve.allowed_in(driver, start, edit @places[0])
   for at in 0..n {
+    invariant every k in 0..block_size {
+      has_bit(mask, k)
+        == (start + k < driver.size and is_match(sets[..at], sieve.filter, driver[start + k]))
+    }
+
+    invariant every k in 0..block_size {
+      if has_bit(mask, k) {
+        every done in 0..at {
+          sets[done].place_of(driver[start + k]) == Int(@places[done][k])
+        }
+      }
+    }
+
     if sieve.role == :joined(at) {
       // Only the positions past the end of the last block can wrap, and those are never read.
       for k in 0..block_size { @places[at][k] = u32(start) +% u32(k) }
@@ -122,6 +162,8 @@ inline fn Matches.find(
 }
 
 inline fn Matches.places_of(self, k: Size) -> [Size; n] {
+  claim every at in 0..n { result[at] == @places[at][k] }
+
   var row: [Size; n] = [0; n]
   for at in 0..n { row[at] = @places[at][k] }
   row
@@ -136,6 +178,7 @@ fn choose_driver(sets: [read EntitySet], filter: Filter) -> (read EntitySet, Rol
   require not sets.is_empty()
   claim sets.all(set => result.0.entities.size <= set.entities.size)
   claim filter.required.all(set => result.0.entities.size <= set.entities.size)
+  claim result.0.entities == filter.driver(smallest_of(sets))
   claim match result.1 {
     :joined(at) => result.0.entities == sets[at].entities
     :required(at) => result.0.entities == filter.required[at].entities
@@ -143,10 +186,19 @@ fn choose_driver(sets: [read EntitySet], filter: Filter) -> (read EntitySet, Rol
 
   var driver = sets[0], role = Role.joined(0)
   for at, set in sets {
+    invariant driver.entities == smallest_of(sets[..max(at, 1)])
+
     if set.entities.size < driver.entities.size { (driver, role) = (set, :joined(at)) }
   }
 
   for at, set in filter.required {
+    invariant driver.entities
+      == if at == 0 {
+        smallest_of(sets)
+      } else {
+        shorter(smallest_of(sets), smallest_of(filter.required[..at]))
+      }
+
     if set.entities.size < driver.entities.size { (driver, role) = (set, :required(at)) }
   }
 

@@ -1,0 +1,45 @@
+// What a join has to visit, in words that only proofs use.
+
+part of columns
+
+// The shorter of two lists. A tie goes to the first.
+internal spec fn shorter(first: [Entity], second: [Entity]) -> [Entity] {
+  if second.size < first.size { second } else { first }
+}
+
+// The entities that a join walks, if `joined` is the smallest of the columns that give it values.
+internal spec fn Filter.driver(self, joined: [Entity]) -> [Entity] {
+  if @required.is_empty() { joined } else { shorter(joined, smallest_of(@required)) }
+}
+
+// The entities of the smallest set. A tie goes to the earliest.
+spec fn smallest_of(sets: [read EntitySet]) -> [Entity] {
+  require not sets.is_empty()
+  claim every set in sets { result.size <= set.entities.size }
+  claim any set in sets { result == set.entities }
+
+  last = sets[sets.size - 1].entities
+  if sets.size == 1 { last } else { shorter(smallest_of(sets[..sets.size - 1]), last) }
+}
+
+spec fn is_match(sets: [read EntitySet], filter: Filter, entity: Entity) -> Bool {
+  (every set in sets { set.has(entity) }) and filter.allows(entity)
+}
+
+// Whether these are an entity's places in some sets.
+spec fn are_places(sets: [read EntitySet], entity: Entity, places: [Size]) -> Bool {
+  places.size == sets.size and every at, set in sets { set.place_of(entity) == places[at] }
+}
+
+// Whether a mask has exactly the matches in the driver's block that begins at a place.
+spec fn marks_matches(
+  mask: Mask,
+  sets: [read EntitySet],
+  filter: Filter,
+  driver: [Entity],
+  start: Int,
+) -> Bool {
+  start >= 0 and every k in 0..block_size {
+    has_bit(mask, k) == (start + k < driver.size and is_match(sets, filter, driver[start + k]))
+  }
+}
