@@ -57,3 +57,7 @@ pub fn Filter.allows(self, entity: Entity) -> Bool {
 }
 
 inline fn Filter.is_empty(self) -> Bool { @required.is_empty() and @excluded.is_empty() }
+
+inline fn Filter.requires_fewer_than(self, size: Size) -> Bool {
+  @required.any(set => set.entities.size < size)
+}

@@ -9,7 +9,7 @@ pub fn Group.join<A: Owned, B: Owned, E>(
   filter: Filter = Filter {},
   visit: fn(Entity, A, B) fails E,
 ) fails E {
-  each_in_front(@first.index, @front_size, filter, (entity, place) => {
+  each_in_front(@first.index, @front_size, filter, (_, entity, place) => {
     visit(entity, @first.packed[place], @second.packed[place])
   })
 }
@@ -21,9 +21,11 @@ pub fn Group.update<A: Owned, B: Owned, E>(
   visit: fn(Entity, edit A, edit B, edit Removals2) fails E,
 ) fails E {
   var removals = Removals2 {}
-  failure = failure_of(() => each_in_front(@first.index, @front_size, filter, (entity, place) => {
-    visit(entity, edit @first.packed[place], edit @second.packed[place], edit removals)
-  }))
+  failure = failure_of(
+    () => each_in_front(@first.index, @front_size, filter, (_, entity, place) => {
+      visit(entity, edit @first.packed[place], edit @second.packed[place], edit removals)
+    })
+  )
 
   for entity in removals.first.requested { _ = @remove_first(entity) }
   for entity in removals.second.requested { _ = @remove_second(entity) }

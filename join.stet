@@ -9,7 +9,7 @@ pub fn join<A: Owned, E>(
   filter: Filter = Filter {},
   visit: fn(Entity, A) fails E,
 ) fails E {
-  each_in_front(column.index, column.size(), filter, (entity, place) => {
+  each_in_front(column.index, column.size(), filter, (_, entity, place) => {
     visit(entity, column.packed[place])
   })
 }
@@ -21,7 +21,7 @@ pub fn join2<A: Owned, B: Owned, E>(
   filter: Filter = Filter {},
   visit: fn(Entity, A, B) fails E,
 ) fails E {
-  each_match([first.index, second.index], filter, (entity, places) => {
+  each_match([first.index, second.index], filter, (_, entity, places) => {
     visit(entity, first.packed[places[0]], second.packed[places[1]])
   })
 }
@@ -34,7 +34,7 @@ pub fn join3<A: Owned, B: Owned, C: Owned, E>(
   filter: Filter = Filter {},
   visit: fn(Entity, A, B, C) fails E,
 ) fails E {
-  each_match([first.index, second.index, third.index], filter, (entity, places) => {
+  each_match([first.index, second.index, third.index], filter, (_, entity, places) => {
     visit(entity, first.packed[places[0]], second.packed[places[1]], third.packed[places[2]])
   })
 }

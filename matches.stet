@@ -3,12 +3,12 @@
 part of columns
 
 // The shorter of two lists. A tie goes to the first.
-internal spec fn shorter(first: [Entity], second: [Entity]) -> [Entity] {
+spec fn shorter(first: [Entity], second: [Entity]) -> [Entity] {
   if second.size < first.size { second } else { first }
 }
 
 // The entities that a join walks, if `joined` is the smallest of the columns that give it values.
-internal spec fn Filter.driver(self, joined: [Entity]) -> [Entity] {
+spec fn Filter.driver(self, joined: [Entity]) -> [Entity] {
   if @required.is_empty() { joined } else { shorter(joined, smallest_of(@required)) }
 }
 
@@ -28,7 +28,7 @@ spec fn is_match(sets: [read EntitySet], filter: Filter, entity: Entity) -> Bool
 
 // Whether these are an entity's places in some sets.
 spec fn are_places(sets: [read EntitySet], entity: Entity, places: [Size]) -> Bool {
-  places.size == sets.size and every at, set in sets { set.place_of(entity) == places[at] }
+  places.size == sets.size and every at in 0..sets.size { sets[at].place_of(entity) == places[at] }
 }
 
 // Whether a mask has exactly the matches in the driver's block that begins at a place.
@@ -39,7 +39,34 @@ spec fn marks_matches(
   driver: [Entity],
   start: Int,
 ) -> Bool {
+  opaque
   start >= 0 and every k in 0..block_size {
     has_bit(mask, k) == (start + k < driver.size and is_match(sets, filter, driver[start + k]))
   }
+}
+
+// The entities that a walk along a driver has to visit, in order.
+spec fn matches_along(sets: [read EntitySet], filter: Filter, driver: [Entity]) -> [Entity] {
+  opaque
+  driver.filter(entity => is_match(sets, filter, entity))
+}
+
+// The entities that a join of some sets has to visit, in order.
+internal spec fn matches_of(sets: [read EntitySet], filter: Filter) -> [Entity] {
+  opaque
+
+  require not sets.is_empty()
+  claim result.size <= sets[0].entities.size
+
+  matches_along(sets, filter, filter.driver(smallest_of(sets)))
+}
+
+// The entities that a join of a set's front has to visit, in order.
+internal spec fn front_matches(set: EntitySet, front_size: Size, filter: Filter) -> [Entity] {
+  opaque
+
+  require front_size <= set.entities.size
+
+  front = set.entities[..front_size]
+  filter.driver(front).filter(entity => front.has(entity) and filter.allows(entity))
 }

@@ -1,8 +1,73 @@
 // Laws about the calls that take a closure or lend a value. Their own claims can't say what a
 // caller does with those, so each law makes the real call. Users can't import this file.
-import ./columns { Column, Entity, Group }
+import ./columns {
+  Column, Entity, Filter, Group, each_in_front, each_match, front_matches, matches_of,
+}
+import ./sparse/entity_set { EntitySet }
 
 data Stop {}
+
+// A walk visits each of its matches in order, and nothing else. This visitor fails once it has been
+// given `limit` of them, which stops the walk there.
+fn walk_of_sets<n>(
+  sets: [read EntitySet; n],
+  filter: Filter,
+  limit: Size,
+  edit visited: List<Entity>,
+) {
+  require n > 0, visited.is_empty()
+  spec matches = matches_of(sets, filter)
+
+  claim visited == matches[..min(limit, matches.size)]
+  claim fails == (limit < matches.size)
+
+  each_match(sets, filter, (turn, entity, _) => {
+    invariant visited.size == turn and turn <= limit and visited.is_prefix_of(matches)
+
+    if visited.size == limit { fail Stop {} }
+    visited.push(entity)
+  })
+}
+
+pub fn walk_of_two(
+  sets: [read EntitySet; 2],
+  filter: Filter,
+  limit: Size,
+  edit visited: List<Entity>,
+) {
+  walk_of_sets(sets, filter, limit, edit visited)
+}
+
+pub fn walk_of_three(
+  sets: [read EntitySet; 3],
+  filter: Filter,
+  limit: Size,
+  edit visited: List<Entity>,
+) {
+  walk_of_sets(sets, filter, limit, edit visited)
+}
+
+// So does a walk of a set's front.
+pub fn walk_of_front(
+  set: EntitySet,
+  front_size: Size,
+  filter: Filter,
+  limit: Size,
+  edit visited: List<Entity>,
+) {
+  require front_size <= set.entities.size, visited.is_empty()
+  spec matches = front_matches(set, front_size, filter)
+
+  claim visited == matches[..min(limit, matches.size)]
+  claim fails == (limit < matches.size)
+
+  each_in_front(set, front_size, filter, (turn, entity, _) => {
+    invariant visited.size == turn and turn <= limit and visited.is_prefix_of(matches)
+
+    if visited.size == limit { fail Stop {} }
+    visited.push(entity)
+  })
+}
 
 // The closure is lent the group's own columns. Whatever it leaves in them is what the group then
 // holds, even if it fails, and its failure is passed on.

@@ -12,6 +12,7 @@ type Sieve {
 
 // Whether a sieve was made for a walk along these entities.
 spec fn Sieve.is_for(self, driver: [Entity]) -> Bool {
+  opaque
   @size == driver.size
     and @role.skips_safely(@filter, driver)
     and @has_struck(@filter.excluded, driver)
@@ -30,6 +31,7 @@ spec fn Sieve.is_struck(self, place: Int) -> Bool {
 
 // The driver's entities aren't looked up in the required column that has its role.
 spec fn Role.skips_safely(self, filter: Filter, driver: [Entity]) -> Bool {
+  opaque
   every at, set in filter.required {
     if self == :required(at) {
       every entity in driver { set.has(entity) }
@@ -113,9 +115,7 @@ spec fn Sieve.has_struck_up_to(
 // Returns which entities the filter allows, in the driver's block that starts at a place.
 inline fn Sieve.allowed_in(self, driver: [Entity], start: Size, edit scratch: Places) -> Mask {
   proved require @is_for(driver) and start % block_size == 0
-  claim every k in 0..block_size {
-    has_bit(result, k) == (start + k < driver.size and @filter.allows(driver[start + k]))
-  }
+  claim marks_matches(result, [], @filter, driver, start)
 
   block = block_at(driver, start)
   var allowed = all_of(block)

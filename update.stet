@@ -11,7 +11,7 @@ pub fn update<A: Owned, E>(
 ) fails E {
   var removals = Removals {}
   size = column.size()
-  failure = failure_of(() => each_in_front(column.index, size, filter, (entity, place) => {
+  failure = failure_of(() => each_in_front(column.index, size, filter, (_, entity, place) => {
     visit(entity, edit column.packed[place], edit removals)
   }))
 
@@ -27,9 +27,11 @@ pub fn update2<A: Owned, B: Owned, E>(
   visit: fn(Entity, edit A, edit B, edit Removals2) fails E,
 ) fails E {
   var removals = Removals2 {}
-  failure = failure_of(() => each_match([first.index, second.index], filter, (entity, places) => {
-    visit(entity, edit first.packed[places[0]], edit second.packed[places[1]], edit removals)
-  }))
+  failure = failure_of(
+    () => each_match([first.index, second.index], filter, (_, entity, places) => {
+      visit(entity, edit first.packed[places[0]], edit second.packed[places[1]], edit removals)
+    })
+  )
 
   removals.first.apply(edit first)
   removals.second.apply(edit second)
@@ -46,7 +48,7 @@ pub fn update3<A: Owned, B: Owned, C: Owned, E>(
 ) fails E {
   var removals = Removals3 {}
   failure = failure_of(() => {
-    each_match([first.index, second.index, third.index], filter, (entity, [a, b, c]) => {
+    each_match([first.index, second.index, third.index], filter, (_, entity, [a, b, c]) => {
       visit(
         entity,
         edit first.packed[a],

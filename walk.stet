@@ -1,95 +1,248 @@
 // The loops behind every join. They find each match's places, and never touch the values.
+//
+// Each one tells its visitor the turn, which is the number of visits so far. Only proofs read that,
+// so it's compiled away. Its sum can't really wrap, but a guard on it would stay in the hot loops.
 
 part of columns
 
 // Visits each entity at the front of a set that the filter allows, with its place. The front is a
 // group's front section, or a whole column. It drives the join, unless the filter requires a column
 // that's smaller.
-fn each_in_front<E>(
+internal fn each_in_front<E>(
   set: EntitySet,
   front_size: Size,
   filter: Filter,
-  visit: fn(Entity, Size) fails E,
+  visit: fn(Int, Entity, Size) fails E,
 ) fails E {
-  proved require front_size <= set.entities.size
+  require front_size <= set.entities.size
 
-  if filter.required.any(required => required.entities.size < front_size) {
-    each_match([set], filter, (entity, [place]) => if place < front_size { visit(entity, place) })
+  front = set.entities[..front_size]
+  sets: [read EntitySet; 1] = [set]
+  proof matches_of_front(sets, front_size, filter)
+  if filter.requires_fewer_than(front_size) {
+    each_match_in_front(sets, front_size, filter, visit)
   } else if front_size < block_size and not filter.is_empty() {
-    for place, entity in set.entities[..front_size] {
-      if filter.allows(entity) { visit(entity, place) }
-    }
+    each_allowed_singly(front, filter, visit)
   } else {
-    each_allowed(set.entities[..front_size], Sieve.new(filter, set, :joined(0), front_size), visit)
+    each_allowed(front, Sieve.new(filter, set, :joined(0), front_size), visit)
   }
+}
+
+// Walks the smaller column that the filter requires, and passes over the matches behind the front.
+inline fn each_match_in_front<E>(
+  sets: [read EntitySet; 1],
+  front_size: Size,
+  filter: Filter,
+  visit: fn(Int, Entity, Size) fails E,
+) fails E {
+  spec candidates = matches_of(sets, filter)
+  spec matches = in_front(sets[0], front_size, candidates)
+  var turn = 0
+  proof front_turns_span_the_matches(sets[0], front_size, candidates)
+  each_match(sets, filter, (candidate, entity, [place]) => {
+    invariant turn == front_turn_at(sets[0], front_size, candidates, candidate)
+
+    proof front_turn_of_candidate(sets[0], front_size, candidates, candidate, place)
+    if place < front_size {
+      prove matches.get(turn) == entity and sets[0].place_of(entity) == place
+      visit(turn, entity, place)
+      turn +%= 1
+    }
+  })
+
+  prove turn == matches.size
+}
+
+inline fn each_allowed_singly<E>(
+  driver: [Entity],
+  filter: Filter,
+  visit: fn(Int, Entity, Size) fails E,
+) fails E {
+  spec matches = matches_along([], filter, driver)
+  var turn = 0
+  proof turns_span_the_matches([], filter, driver)
+  for place, entity in driver {
+    invariant turn == turn_at([], filter, driver, place)
+
+    proof turn_of_place([], filter, driver, place)
+    if filter.allows(entity) {
+      prove matches.get(turn) == entity
+      visit(turn, entity, place)
+      turn +%= 1
+    }
+  }
+
+  prove turn == matches.size
 }
 
 // Visits each of the driver's entities that the filter allows, with its place.
-simd fn each_allowed<E>(driver: [Entity], sieve: Sieve, visit: fn(Entity, Size) fails E) fails E {
+simd fn each_allowed<E>(driver: [Entity], sieve: Sieve, visit: fn(Int, Entity, Size) fails E)
+    fails E {
   proved require sieve.is_for(driver)
 
+  spec matches = matches_along([], sieve.filter, driver)
   if sieve.filter.is_empty() {
-    for place in 0..driver.size { visit(driver[place], place) }
+    proof an_empty_filter_allows_all(sieve.filter, driver)
+    for place in 0..driver.size { visit(place, driver[place], place) }
     return
   }
 
-  var scratch = [u32(0); block_size]
+  var scratch = [u32(0); block_size], turn = 0
+  proof turns_span_the_matches([], sieve.filter, driver)
   for start in 0..driver.size by block_size {
+    invariant turn == turn_at([], sieve.filter, driver, start)
+
     allowed = sieve.allowed_in(driver, start, edit scratch)
+    proof end_of_block(allowed, [], sieve.filter, driver, start)
     if allowed.count_ones() >= block_size - 10 and start + block_size <= driver.size {
-      each_in_dense(allowed, k => visit(driver[start + k], start + k))
+      each_in_dense(allowed, k => {
+        invariant turn == turn_at([], sieve.filter, driver, start) + bits_below(allowed, k)
+
+        proof turn_of_bit(allowed, [], sieve.filter, driver, start, k)
+        prove matches.get(turn) == driver[start + k]
+        visit(turn, driver[start + k], start + k)
+        turn +%= 1
+      })
     } else {
-      each_in(allowed, k => visit(driver[start + k], start + k))
+      each_in(allowed, k => {
+        invariant turn == turn_at([], sieve.filter, driver, start) + bits_below(allowed, k)
+
+        proof turn_of_bit(allowed, [], sieve.filter, driver, start, k)
+        prove matches.get(turn) == driver[start + k]
+        visit(turn, driver[start + k], start + k)
+        turn +%= 1
+      })
     }
   }
+
+  prove turn == matches.size
 }
 
 // Visits each entity that's in all the sets and that the filter allows, with its place in each set.
-fn each_match<n, E>(sets: [read EntitySet; n], filter: Filter, visit: fn(Entity, [Size; n]) fails E)
-    fails E {
+internal fn each_match<n, E>(
+  sets: [read EntitySet; n],
+  filter: Filter,
+  visit: fn(Int, Entity, [Size; n]) fails E,
+) fails E {
   require n > 0
 
   (driver, role) = choose_driver(sets, filter)
+  prove matches_of(sets, filter) == matches_along(sets, filter, driver.entities)
 
   // Less than a block isn't worth setting up for.
   if driver.entities.size < block_size {
-    for place, entity in driver.entities {
-      places = places_in(sets, role, entity, place) else continue
-      if filter.allows(entity) { visit(entity, places) }
-    }
+    each_match_singly(sets, filter, driver.entities, role, visit)
+  } else {
+    sieve = Sieve.new(filter, driver, role, driver.entities.size)
+    each_match_by_block(sets, sieve, driver.entities, visit)
+  }
+}
 
-    return
+inline fn each_match_singly<n, E>(
+  sets: [read EntitySet; n],
+  filter: Filter,
+  driver: [Entity],
+  role: Role,
+  visit: fn(Int, Entity, [Size; n]) fails E,
+) fails E {
+  proved require role.names(sets, driver)
+
+  spec matches = matches_along(sets, filter, driver)
+  var turn = 0
+  proof turns_span_the_matches(sets, filter, driver)
+  for place, entity in driver {
+    invariant turn == turn_at(sets, filter, driver, place)
+
+    proof turn_of_place(sets, filter, driver, place)
+    places = places_in(sets, role, driver, place) else continue
+    if filter.allows(entity) {
+      prove matches.get(turn) == entity and are_places(sets, entity, places)
+      visit(turn, entity, places)
+      turn +%= 1
+    }
   }
 
-  sieve = Sieve.new(filter, driver, role, driver.entities.size)
+  prove turn == matches.size
+}
+
+inline fn each_match_by_block<n, E>(
+  sets: [read EntitySet; n],
+  sieve: Sieve,
+  driver: [Entity],
+  visit: fn(Int, Entity, [Size; n]) fails E,
+) fails E {
+  proved require sieve.is_for(driver) and sieve.role.names(sets, driver)
+
+  spec matches = matches_along(sets, sieve.filter, driver)
+  var turn = 0
+  proof turns_span_the_matches(sets, sieve.filter, driver)
   var batch = [Matches<n> { mask: 0, places: [[0; block_size]; n] }; batch_size]
-  for first in 0..driver.entities.size by batch_size * block_size {
-    count = min(batch_size, (driver.entities.size - first).ceil_div(block_size))
-    for at in 0..count {
-      batch[at].find(sets, sieve, driver.entities, first + at * block_size)
-    }
+  for first in 0..driver.size by batch_size * block_size {
+    invariant turn == turn_at(sets, sieve.filter, driver, first)
 
+    count = find_batch(edit batch, sets, sieve, driver, first)
     for at in 0..count {
-      block = block_at(driver.entities, first + at * block_size)
-      each_in(batch[at].mask, k => visit(block[k], batch[at].places_of(k)))
+      invariant turn == turn_at(sets, sieve.filter, driver, first + at * block_size)
+
+      start = first + at * block_size
+      prove batch[at].are_in_block(sets, sieve.filter, driver, start)
+      proof end_of_block(batch[at].mask, sets, sieve.filter, driver, start)
+      block = block_at(driver, start)
+      each_in(batch[at].mask, k => {
+        invariant turn == turn_at(sets, sieve.filter, driver, start) + bits_below(batch[at].mask, k)
+
+        places = batch[at].places_of(k)
+        proof turn_of_bit(batch[at].mask, sets, sieve.filter, driver, start, k)
+        prove matches.get(turn) == block[k] and are_places(sets, block[k], places)
+        visit(turn, block[k], places)
+        turn +%= 1
+      })
     }
   }
+
+  prove turn == matches.size
+}
+
+// Looks up the batch of blocks that begins at a place, and returns how many there are.
+inline fn find_batch<n>(
+  edit batch: [Matches<n>; batch_size],
+  sets: [read EntitySet; n],
+  sieve: Sieve,
+  driver: [Entity],
+  first: Size,
+) -> Size {
+  require first < driver.size
+  proved require sieve.is_for(driver) and sieve.role.names(sets, driver) and first % block_size == 0
+  claim 0 < result <= batch_size and first + (result - 1) * block_size < driver.size
+  claim result == batch_size or first + result * block_size >= driver.size
+  claim every at in 0..result {
+    batch[at].are_in_block(sets, sieve.filter, driver, first + at * block_size)
+  }
+
+  count = min(batch_size, (driver.size - first).ceil_div(block_size))
+  for at in 0..count {
+    invariant every done in 0..at {
+      batch[done].are_in_block(sets, sieve.filter, driver, first + done * block_size)
+    }
+
+    batch[at].find(sets, sieve, driver, first + at * block_size)
+  }
+
+  count
 }
 
 // Returns the place in each set of the driver's entity at a place, or none if a set lacks it.
 inline fn places_in<n>(
   sets: [read EntitySet; n],
   role: Role,
-  entity: Entity,
+  driver: [Entity],
   place: Size,
 ) -> [Size; n]? {
-  proved require every at in 0..n {
-    if role == :joined(at) { sets[at].place_of(entity) == place }
-  }
+  proved require role.names(sets, driver) and place < driver.size
+  claim (result is not none) == every set in sets { set.has(driver[place]) }
+  claim if result is some(places) { are_places(sets, driver[place], places) }
 
-  claim (result is not none) == every set in sets { set.has(entity) }
-  claim if result is some(places) { are_places(sets, entity, places) }
-
+  entity = driver[place]
   var places: [Size; n] = [0; n]
   for at in 0..n {
     places[at] = if role == :joined(at) { place } else { try sets[at].place_of(entity) }
@@ -128,10 +281,7 @@ inline fn Matches.find(
   start: Size,
 ) {
   proved require sieve.is_for(driver) and start % block_size == 0
-  proved require every at in 0..n {
-    if sieve.role == :joined(at) { sets[at].entities == driver }
-  }
-
+  proved require sieve.role.names(sets, driver)
   claim @are_in_block(sets, sieve.filter, driver, start)
 
   block = block_at(driver, start)
@@ -173,12 +323,21 @@ inline fn Matches.places_of(self, k: Size) -> [Size; n] {
 // requires. The driver's own entities don't have to be looked up there.
 type Role = joined(Size) | required(Size)
 
+// Whether a role that's among the joined sets is that of one with the driver's entities.
+spec fn Role.names(self, sets: [read EntitySet], driver: [Entity]) -> Bool {
+  opaque
+  every at, set in sets {
+    if self == :joined(at) { set.entities == driver }
+  }
+}
+
 // Returns the smallest of the sets that a join requires. A tie goes to the earliest.
 fn choose_driver(sets: [read EntitySet], filter: Filter) -> (read EntitySet, Role) {
   require not sets.is_empty()
   claim sets.all(set => result.0.entities.size <= set.entities.size)
   claim filter.required.all(set => result.0.entities.size <= set.entities.size)
   claim result.0.entities == filter.driver(smallest_of(sets))
+  claim result.1.names(sets, result.0.entities) and result.1.skips_safely(filter, result.0.entities)
   claim match result.1 {
     :joined(at) => result.0.entities == sets[at].entities
     :required(at) => result.0.entities == filter.required[at].entities

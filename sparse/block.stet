@@ -20,14 +20,24 @@ pub inline fn all_of(block: [u32]) -> Mask {
   Mask.max_value() >> (block_size - block.size)
 }
 
+// How many of a mask's positions come before this one.
+pub spec fn bits_below(mask: Mask, position: Int) -> Int {
+  opaque
+  if position <= 0 {
+    0
+  } else {
+    bits_below(mask, position - 1) + Int(has_bit(mask, position - 1))
+  }
+}
+
 // Visits the positions that are in a mask, in order.
 pub inline fn each_in<E>(mask: Mask, visit: fn(Int) fails E) fails E {
   var left = mask
+  proof first_position(mask)
   while left != 0 {
-    invariant every k in 0..block_size {
-      has_bit(left, k) == (has_bit(mask, k) and k >= left.trailing_zeros())
-    }
+    invariant is_tail_of(left, mask)
 
+    proof next_position(left, mask)
     visit(left.trailing_zeros())
     left &= left - 1
   }
@@ -39,7 +49,51 @@ pub inline fn each_in_dense<E>(mask: Mask, visit: fn(Int) fails E) fails E {
   for half in 0..2 {
     bits = u32.wrap(mask >> (32 * half))
     for k in 0..32 {
+      proof dense_position(mask, half, k)
       if bits & (u32(1) << k) != 0 { visit(32 * half + k) }
     }
   }
+}
+
+// Whether `left` is a mask without some of its first positions.
+spec fn is_tail_of(left: Mask, mask: Mask) -> Bool {
+  opaque
+  every k in 0..block_size {
+    has_bit(left, k) == (has_bit(mask, k) and k >= left.trailing_zeros())
+  }
+}
+
+proof fn first_position(mask: Mask) {
+  claim is_tail_of(mask, mask) and bits_below(mask, mask.trailing_zeros()) == 0
+  claim every k in 0..mask.trailing_zeros() { not has_bit(mask, k) }
+
+  no_bits_between(mask, 0, mask.trailing_zeros())
+}
+
+proof fn next_position(left: Mask, mask: Mask) {
+  require left != 0, is_tail_of(left, mask)
+
+  spec position = left.trailing_zeros()
+  spec next = (left & (left - 1)).trailing_zeros()
+
+  claim has_bit(mask, position) and position < next and is_tail_of(left & (left - 1), mask)
+  claim every k in position + 1..next { not has_bit(mask, k) }
+  claim bits_below(mask, next) == bits_below(mask, position) + 1
+
+  prove has_bit(mask, position) and position < next
+  no_bits_between(mask, position + 1, next)
+}
+
+proof fn no_bits_between(mask: Mask, from: Int, to: Int) {
+  require 0 <= from <= to, every k in from..to { not has_bit(mask, k) }
+  claim bits_below(mask, to) == bits_below(mask, from)
+}
+
+proof fn dense_position(mask: Mask, half: Int, k: Int) {
+  require 0 <= half < 2, 0 <= k < 32
+
+  spec position = 32 * half + k
+
+  claim (u32.wrap(mask >> (32 * half)) & (u32(1) << k) != 0) == has_bit(mask, position)
+  claim bits_below(mask, position + 1) == bits_below(mask, position) + Int(has_bit(mask, position))
 }
