@@ -10,6 +10,8 @@ pub fn Group.join<A: Owned, B: Owned, E>(
   visit: fn(Entity, A, B) fails E,
 ) fails E {
   each_in_front(@first.index, @front_size, filter, (_, entity, place) => {
+    prove place < @front_size and @first.index.entities[place] == entity
+    prove @second.index.entities[place] == entity
     visit(entity, @first.packed[place], @second.packed[place])
   })
 }

@@ -70,3 +70,6 @@ internal spec fn front_matches(set: EntitySet, front_size: Size, filter: Filter)
   front = set.entities[..front_size]
   filter.driver(front).filter(entity => front.has(entity) and filter.allows(entity))
 }
+
+// Whether a set is the one that holds a column's entities.
+internal spec fn Column.is_indexed_by(self, set: EntitySet) -> Bool { identical(@index, set) }

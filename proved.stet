@@ -1,11 +1,15 @@
 // Laws about the calls that take a closure or lend a value. Their own claims can't say what a
 // caller does with those, so each law makes the real call. Users can't import this file.
 import ./columns {
-  Column, Entity, Filter, Group, each_in_front, each_match, front_matches, matches_of,
+  Column, Entity, Filter, Group, each_in_front, each_match, front_matches, join, join2, join3,
+  matches_of,
 }
 import ./sparse/entity_set { EntitySet }
 
 data Stop {}
+
+// A visitor fails with this if it's given an entity or a value that it shouldn't have been.
+data Wrong {}
 
 // A walk visits each of its matches in order, and nothing else. This visitor fails once it has been
 // given `limit` of them, which stops the walk there.
@@ -67,6 +71,103 @@ pub fn walk_of_front(
     if visited.size == limit { fail Stop {} }
     visited.push(entity)
   })
+}
+
+// Those two lists have every match once and nothing else, so no match is missed or visited twice.
+pub proof fn sets_have_each_match_once(sets: [read EntitySet], filter: Filter, entity: Entity) {
+  require not sets.is_empty()
+  claim matches_of(sets, filter).count_of(entity)
+    == Int(sets.all(set => set.has(entity)) and filter.allows(entity))
+}
+
+pub proof fn a_front_has_each_match_once(
+  set: EntitySet,
+  front_size: Size,
+  filter: Filter,
+  entity: Entity,
+) {
+  require front_size <= set.entities.size
+  claim front_matches(set, front_size, filter).count_of(entity)
+    == Int(set.entities[..front_size].has(entity) and filter.allows(entity))
+}
+
+pub proof fn a_group_has_each_match_once(
+  group: Group<Int, Int>,
+  set: EntitySet,
+  filter: Filter,
+  entity: Entity,
+) {
+  require group.first.is_indexed_by(set)
+  claim front_matches(set, group.front_size, filter).count_of(entity)
+    == Int(group.first.has(entity) and group.second.has(entity) and filter.allows(entity))
+}
+
+// A join only visits matches, and gives each one its own values. It makes one walk, of its own
+// columns and with its own filter.
+pub fn join_visits_only_matches(column: Column<Int>, filter: Filter) {
+  claim succeeds
+  claim each_in_front.calls.size == 1
+  claim before each_in_front(set, front_size, passed, _) {
+    column.is_indexed_by(set) and front_size == column.size() and identical(passed, filter)
+  }
+
+  join(column, filter, (entity, a) => check_visit(filter, entity, column.get(entity) == a))
+}
+
+pub fn join2_visits_only_matches(first: Column<Int>, second: Column<Int>, filter: Filter) {
+  claim succeeds
+  claim each_match.calls.size == 1 and columns.choose_driver.calls.size == 1
+  claim before columns.choose_driver(sets, passed) {
+    sets.size == 2
+      and first.is_indexed_by(sets[0])
+      and second.is_indexed_by(sets[1])
+      and identical(passed, filter)
+  }
+
+  join2(first, second, filter, (entity, a, b) => {
+    check_visit(filter, entity, first.get(entity) == a and second.get(entity) == b)
+  })
+}
+
+pub fn join3_visits_only_matches(
+  first: Column<Int>,
+  second: Column<Int>,
+  third: Column<Int>,
+  filter: Filter,
+) {
+  claim succeeds
+  claim each_match.calls.size == 1 and columns.choose_driver.calls.size == 1
+  claim before columns.choose_driver(sets, passed) {
+    sets.size == 3
+      and first.is_indexed_by(sets[0])
+      and second.is_indexed_by(sets[1])
+      and third.is_indexed_by(sets[2])
+      and identical(passed, filter)
+  }
+
+  join3(first, second, third, filter, (entity, a, b, c) => {
+    check_visit(
+      filter,
+      entity,
+      first.get(entity) == a and second.get(entity) == b and third.get(entity) == c,
+    )
+  })
+}
+
+pub fn group_join_visits_only_matches(group: Group<Int, Int>, filter: Filter) {
+  claim succeeds
+  claim each_in_front.calls.size == 1
+  claim before each_in_front(set, front_size, passed, _) {
+    group.first.is_indexed_by(set) and front_size == group.front_size and identical(passed, filter)
+  }
+
+  group.join(filter, (entity, a, b) => {
+    check_visit(filter, entity, group.first.get(entity) == a and group.second.get(entity) == b)
+  })
+}
+
+fn check_visit(filter: Filter, entity: Entity, has_own_values: Bool) {
+  if not (has_own_values and filter.allows(entity)) { fail Wrong {} }
 }
 
 // The closure is lent the group's own columns. Whatever it leaves in them is what the group then

@@ -1,4 +1,4 @@
-// This law was proved while joins looked up one entity at a time. It's only tested of blocks.
+// proved.stet proves this law. The test runs it on columns that have strays and several blocks.
 import columns { Column, Entity, Group, having, join2 }
 import random
 
