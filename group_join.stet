@@ -25,12 +25,13 @@ pub fn Group.update<A: Owned, B: Owned, E>(
   var removals = Removals2 {}
   failure = failure_of(
     () => each_in_front(@first.index, @front_size, filter, (_, entity, place) => {
+      prove place < @front_size and @first.index.entities[place] == entity
+      prove @second.index.entities[place] == entity
       visit(entity, edit @first.packed[place], edit @second.packed[place], edit removals)
     })
   )
 
-  for entity in removals.first.requested { _ = @remove_first(entity) }
-  for entity in removals.second.requested { _ = @remove_second(entity) }
+  removals.apply_to_group(edit self)
   if take failure is some(e) { fail e }
 }
 

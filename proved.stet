@@ -2,7 +2,7 @@
 // caller does with those, so each law makes the real call. Users can't import this file.
 import ./columns {
   Column, Entity, Filter, Group, each_in_front, each_match, front_matches, join, join2, join3,
-  matches_of,
+  matches_of, update, update2, update3,
 }
 import ./sparse/entity_set { EntitySet }
 
@@ -163,6 +163,95 @@ pub fn group_join_visits_only_matches(group: Group<Int, Int>, filter: Filter) {
 
   group.join(filter, (entity, a, b) => {
     check_visit(filter, entity, group.first.get(entity) == a and group.second.get(entity) == b)
+  })
+}
+
+// So does an update, whatever removals its visitor requests. It then applies them to each column.
+pub fn update_visits_only_matches(edit column: Column<Int>, filter: Filter, doomed: [Entity]) {
+  claim succeeds
+  claim each_in_front.calls.size == 1 and columns.Removals.apply.calls.size == 1
+  claim before each_in_front(set, front_size, passed, _) {
+    (old column).is_indexed_by(set)
+      and front_size == (old column).size()
+      and identical(passed, filter)
+  }
+
+  was = copy column
+  update(edit column, filter, (entity, a, edit removals) => {
+    check_visit(filter, entity, was.get(entity) == a)
+    for other in doomed { removals.request(other) }
+  })
+}
+
+pub fn update2_visits_only_matches(
+  edit first: Column<Int>,
+  edit second: Column<Int>,
+  filter: Filter,
+  doomed: [Entity],
+) {
+  claim succeeds
+  claim each_match.calls.size == 1 and columns.choose_driver.calls.size == 1
+  claim columns.Removals.apply.calls.size == 2
+  claim before columns.choose_driver(sets, passed) {
+    sets.size == 2
+      and (old first).is_indexed_by(sets[0])
+      and (old second).is_indexed_by(sets[1])
+      and identical(passed, filter)
+  }
+
+  was = (copy first, copy second)
+  update2(edit first, edit second, filter, (entity, a, b, edit removals) => {
+    check_visit(filter, entity, was.0.get(entity) == a and was.1.get(entity) == b)
+    for other in doomed { removals.request(other) }
+  })
+}
+
+pub fn update3_visits_only_matches(
+  edit first: Column<Int>,
+  edit second: Column<Int>,
+  edit third: Column<Int>,
+  filter: Filter,
+  doomed: [Entity],
+) {
+  claim succeeds
+  claim each_match.calls.size == 1 and columns.choose_driver.calls.size == 1
+  claim columns.Removals.apply.calls.size == 3
+  claim before columns.choose_driver(sets, passed) {
+    sets.size == 3
+      and (old first).is_indexed_by(sets[0])
+      and (old second).is_indexed_by(sets[1])
+      and (old third).is_indexed_by(sets[2])
+      and identical(passed, filter)
+  }
+
+  was = (copy first, copy second, copy third)
+  update3(edit first, edit second, edit third, filter, (entity, a, b, c, edit removals) => {
+    check_visit(
+      filter,
+      entity,
+      was.0.get(entity) == a and was.1.get(entity) == b and was.2.get(entity) == c,
+    )
+    for other in doomed { removals.request(other) }
+  })
+}
+
+pub fn group_update_visits_only_matches(
+  edit group: Group<Int, Int>,
+  filter: Filter,
+  doomed: [Entity],
+) {
+  claim succeeds
+  claim each_in_front.calls.size == 1 and columns.Removals2.apply_to_group.calls.size == 1
+  claim before each_in_front(set, front_size, passed, _) {
+    (old group).first.is_indexed_by(set)
+      and front_size == (old group).front_size
+      and identical(passed, filter)
+  }
+
+  was = copy group
+  group.update(filter, (entity, a, b, edit removals) => {
+    check_visit(filter, entity, was.first.get(entity) == a and was.second.get(entity) == b)
+    for other in doomed { removals.request(other) }
   })
 }
 

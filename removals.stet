@@ -17,21 +17,68 @@ pub data Removals3 {
 
 // Asks for any entity to be removed once the join has ended. It's harmless to ask twice, or for an
 // entity that the column doesn't have.
-pub fn Removals.request(edit self, entity: Entity) { @requested.push(entity) }
+pub fn Removals.request(edit self, entity: Entity) {
+  claim @requested == old @requested + [entity]
+
+  @requested.push(entity)
+}
 
 // Asks for an entity to be removed from both columns.
 pub fn Removals2.request(edit self, entity: Entity) {
+  claim @first.requested == old @first.requested + [entity]
+  claim @second.requested == old @second.requested + [entity]
+
   @first.request(entity)
   @second.request(entity)
 }
 
 // Asks for an entity to be removed from all three columns.
 pub fn Removals3.request(edit self, entity: Entity) {
+  claim @first.requested == old @first.requested + [entity]
+  claim @second.requested == old @second.requested + [entity]
+  claim @third.requested == old @third.requested + [entity]
+
   @first.request(entity)
   @second.request(entity)
   @third.request(entity)
 }
 
 fn Removals.apply<T: Owned>(self, edit column: Column<T>) {
-  for entity in @requested { _ = column.remove(entity) }
+  claim column.lacks_just(old column, @requested)
+
+  for at, entity in @requested {
+    invariant column.lacks_just(old column, @requested[..at])
+
+    _ = column.remove(entity)
+  }
+}
+
+fn Removals2.apply_to_group<A: Owned, B: Owned>(self, edit group: Group<A, B>) {
+  claim group.first.lacks_just((old group).first, @first.requested)
+  claim group.second.lacks_just((old group).second, @second.requested)
+
+  for at, entity in @first.requested {
+    invariant group.first.lacks_just((old group).first, @first.requested[..at])
+    invariant group.second.agrees_with((old group).second)
+
+    _ = group.remove_first(entity)
+  }
+
+  for at, entity in @second.requested {
+    invariant group.first.lacks_just((old group).first, @first.requested)
+    invariant group.second.lacks_just((old group).second, @second.requested[..at])
+
+    _ = group.remove_second(entity)
+  }
+}
+
+// Whether a column has lost these entities, and has every other value that it had before.
+spec fn Column.lacks_just(self, before: Column<T>, removed: [Entity]) -> Bool {
+  every entity: Entity {
+    if removed.has(entity) {
+      @get(entity) is none
+    } else {
+      identical(@get(entity), before.get(entity))
+    }
+  }
 }
