@@ -31,8 +31,13 @@ pub fn Group.update<A: Owned, B: Owned, E>(
     })
   )
 
+  spec walked = self
   removals.apply_to_group(edit self)
   if take failure is some(e) { fail e }
+
+  // Since the walk ended, just the requested values have gone.
+  prove @first.lacks_just(walked.first, removals.first.requested)
+    and @second.lacks_just(walked.second, removals.second.requested)
 }
 
 // Lends the two columns for any change, such as an update that joins one of them with other

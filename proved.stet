@@ -1,8 +1,8 @@
 // Laws about the calls that take a closure or lend a value. Their own claims can't say what a
 // caller does with those, so each law makes the real call. Users can't import this file.
 import ./columns {
-  Column, Entity, Filter, Group, each_in_front, each_match, front_matches, join, join2, join3,
-  matches_of, update, update2, update3,
+  Column, Entity, Filter, Group, Removals, Removals2, Removals3, each_in_front, each_match,
+  front_matches, join, join2, join3, matches_of, update, update2, update3,
 }
 import ./sparse/entity_set { EntitySet }
 
@@ -257,6 +257,104 @@ pub fn group_update_visits_only_matches(
 
 fn check_visit(filter: Filter, entity: Entity, has_own_values: Bool) {
   if not (has_own_values and filter.allows(entity)) { fail Wrong {} }
+}
+
+// These visitors edit one entity, ask for any removals and fail. The edits and the removals stay,
+// each in its own column, and nothing else changes.
+pub fn update_keeps_changes(
+  edit column: Column<Int>,
+  filter: Filter,
+  target: Entity,
+  value: Int,
+  wanted: Removals,
+) {
+  claim if fails { wanted.follow_edit(column, old column, target, value) }
+
+  update(edit column, filter, (entity, edit a, edit removals) => {
+    invariant identical(column, old column)
+
+    if entity != target { return }
+    (a, removals) = (value, wanted)
+    fail Stop {}
+  })
+}
+
+pub fn update2_keeps_changes(
+  edit first: Column<Int>,
+  edit second: Column<Int>,
+  filter: Filter,
+  target: Entity,
+  values: (Int, Int),
+  wanted: Removals2,
+) {
+  claim if fails { wanted.first.follow_edit(first, old first, target, values.0) }
+  claim if fails {
+    wanted.second.follow_edit(second, old second, target, values.1)
+  }
+
+  update2(edit first, edit second, filter, (entity, edit a, edit b, edit removals) => {
+    invariant identical(first, old first) and identical(second, old second)
+
+    if entity != target { return }
+    (a, b, removals) = (values.0, values.1, wanted)
+    fail Stop {}
+  })
+}
+
+pub fn update3_keeps_changes(
+  edit first: Column<Int>,
+  edit second: Column<Int>,
+  edit third: Column<Int>,
+  filter: Filter,
+  target: Entity,
+  values: (Int, Int, Int),
+  wanted: Removals3,
+) {
+  claim if fails { wanted.first.follow_edit(first, old first, target, values.0) }
+  claim if fails {
+    wanted.second.follow_edit(second, old second, target, values.1)
+  }
+
+  claim if fails { wanted.third.follow_edit(third, old third, target, values.2) }
+
+  update3(
+    edit first,
+    edit second,
+    edit third,
+    filter,
+    (entity, edit a, edit b, edit c, edit removals) => {
+      invariant identical(first, old first) and identical(second, old second)
+      invariant identical(third, old third)
+
+      if entity != target { return }
+      (a, b, c, removals) = (values.0, values.1, values.2, wanted)
+      fail Stop {}
+    },
+  )
+}
+
+pub fn group_update_keeps_changes(
+  edit group: Group<Int, Int>,
+  filter: Filter,
+  target: Entity,
+  values: (Int, Int),
+  wanted: Removals2,
+) {
+  claim if fails {
+    wanted.first.follow_edit(group.first, (old group).first, target, values.0)
+  }
+
+  claim if fails {
+    wanted.second.follow_edit(group.second, (old group).second, target, values.1)
+  }
+
+  group.update(filter, (entity, edit a, edit b, edit removals) => {
+    invariant identical(group, old group)
+
+    if entity != target { return }
+    (a, b, removals) = (values.0, values.1, wanted)
+    fail Stop {}
+  })
 }
 
 // The closure is lent the group's own columns. Whatever it leaves in them is what the group then

@@ -72,6 +72,27 @@ fn Removals2.apply_to_group<A: Owned, B: Owned>(self, edit group: Group<A, B>) {
   }
 }
 
+// Whether a column shows just these removals, and a value that was stored for one entity before
+// them.
+internal spec fn Removals.follow_edit(
+  self,
+  column: Column<Int>,
+  before: Column<Int>,
+  edited: Entity,
+  value: Int,
+) -> Bool {
+  every entity: Entity {
+    column.get(entity)
+      == if @requested.has(entity) {
+        none
+      } else if entity == edited {
+        some(value)
+      } else {
+        before.get(entity)
+      }
+  }
+}
+
 // Whether a column has lost these entities, and has every other value that it had before.
 spec fn Column.lacks_just(self, before: Column<T>, removed: [Entity]) -> Bool {
   every entity: Entity {

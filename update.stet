@@ -15,8 +15,12 @@ pub fn update<A: Owned, E>(
     visit(entity, edit column.packed[place], edit removals)
   }))
 
+  spec walked = column
   removals.apply(edit column)
   if take failure is some(e) { fail e }
+
+  // Since the walk ended, just the requested values have gone.
+  prove column.lacks_just(walked, removals.requested)
 }
 
 // Like join2, but the visitor may change the values and request removals.
@@ -33,9 +37,14 @@ pub fn update2<A: Owned, B: Owned, E>(
     })
   )
 
+  spec walked = (first, second)
   removals.first.apply(edit first)
   removals.second.apply(edit second)
   if take failure is some(e) { fail e }
+
+  // Since the walk ended, just the requested values have gone.
+  prove first.lacks_just(walked.0, removals.first.requested)
+    and second.lacks_just(walked.1, removals.second.requested)
 }
 
 // Like join3, but the visitor may change the values and request removals.
@@ -59,10 +68,16 @@ pub fn update3<A: Owned, B: Owned, C: Owned, E>(
     })
   })
 
+  spec walked = (first, second, third)
   removals.first.apply(edit first)
   removals.second.apply(edit second)
   removals.third.apply(edit third)
   if take failure is some(e) { fail e }
+
+  // Since the walk ended, just the requested values have gone.
+  prove first.lacks_just(walked.0, removals.first.requested)
+    and second.lacks_just(walked.1, removals.second.requested)
+    and third.lacks_just(walked.2, removals.third.requested)
 }
 
 // Runs a caller's code and returns its failure, so that we can finish up before passing it on.
