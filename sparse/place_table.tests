@@ -1,5 +1,6 @@
 import random
 import ./block { all_of }
+import ../tests/helpers { cast }
 
 fn table_of(entities: [Entity]) -> PlaceTable {
   var places = PlaceTable.new()
@@ -19,6 +20,16 @@ test "neighbors across a window's edge keep their own places" {
 
   places.unset(outside)
   expect places.get(inside) == 7 and places.get(outside) is none
+}
+
+test "the entities of the generated tests are on both sides of a window's start and of its end" {
+  lowest = table_of([cast[0]]).window
+  end = lowest.start + lowest.size
+  expect cast.has(end - 1) and cast.has(end)
+
+  start = table_of([cast[cast.size - 1]]).window.start
+  expect cast.has(start - 1) and cast.has(start)
+  expect cast.all(first => cast.any(entity => not table_of([first]).covers(entity)))
 }
 
 test "the largest entity takes a few slots, and can have the last place" {

@@ -1,8 +1,9 @@
 import columns { Column, Entity, Group }
 
-// Generated steps choose among a few entities, so that they often name the same one. These are on
-// both sides of the edges of the index's pages.
-pub const cast: [Entity] = [0, 1, 2, 3, 4095, 4096, 8191, 100_000]
+// Generated steps choose among a few entities, so that they often name the same one. Whichever
+// comes first, some are strays. The others are on both sides of the edge of the window that 0 gets,
+// and of the one that the largest entity gets. sparse/place_table.tests checks that they still are.
+pub const cast: [Entity] = [0, 1, 31, 32, 100_000, 0xffff_ffde, 0xffff_ffdf, 0xffff_ffff]
 pub type Pick = Int where 0 <= it < cast.size
 
 // The plain version of a column.
