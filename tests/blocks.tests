@@ -214,3 +214,23 @@ test "every join is right when its columns differ" (
     seed,
   }.compare()
 }
+
+// The index's slots widen at 65,536 values. The second column is short of that, and the other two
+// are past it.
+test "every join is right on a column whose slots have widened" {
+  set_time_limit(120s)
+  trial = Trial {
+    join: each(Join.all),
+    narrowing: each(Narrowing.all),
+    size: 68_000,
+    percents: [100, 96, 99],
+  }
+
+  expect trial.compare() > 25_000
+}
+
+test "a join is right as its driver's slots widen" {
+  set_time_limit(120s)
+  size = each(65_535, 65_536, 65_537)
+  expect Trial { join: :update2, narrowing: :without_common, size }.compare() > 25_000
+}
