@@ -204,6 +204,20 @@ pub inline fn PlaceTable.add_last(edit self, entities: [Entity]) {
     and @get(entities[entities.size - 1]) is none
   claim @indexes(entities)
 
+  // A rebuild waits until the patience has run out, unless the slots have to widen. Each entity
+  // uses up one, and a rebuild of n entities buys n / 8, so an insert's share of the rebuilds is
+  // constant.
+  claim before PlaceTable.rebuild {
+    old @patience <= 0 or (not old @is_wide and entities.size > 65_535)
+  }
+
+  claim PlaceTable.rebuild.calls.size <= 1
+  claim if PlaceTable.rebuild called {
+    @patience >= entities.size / 8 and @is_wide == (entities.size > 65_535)
+  } else {
+    @patience == old @patience - 1 and @is_wide == old @is_wide
+  }
+
   place = entities.size - 1
   entity = entities[place]
   @patience -= 1
@@ -247,6 +261,8 @@ fn PlaceTable.rebuild(edit self, entities: [Entity]) {
   require 0 < entities.size <= max_places
   proved require has_no_repeats(entities)
   claim @indexes(entities)
+  claim @patience >= entities.size / 8 and @is_wide == (entities.size > narrow_vacant)
+  claim @window.size <= 64 + 1344 * entities.size
 
   window = window_around(entities)
   is_wide = entities.size > narrow_vacant

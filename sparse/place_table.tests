@@ -94,3 +94,78 @@ test "a window moves on with numbers that keep counting up" {
 
   expect places.window.size < 2000 and places.strays.size <= 2 and places.get(0) == 0
 }
+
+// Ways of choosing numbers that keep missing the window.
+type Numbering = up | down | strided | scattered | two_ranges | bursts | widening_gaps
+
+fn Numbering.entity(self, n: Size) -> Entity {
+  Entity.wrap(match self {
+    :up => n
+    :down => -1 - n
+    :strided => n * 1000
+    :scattered => n * 2_654_435_761
+    :two_ranges => (n % 2) * (1 << 31) + n / 2
+    :bursts => (n / 100) * 1_000_000 + n % 100
+    :widening_gaps => n + n * n / 64
+  })
+}
+
+// A table and its list, with a count of the work that adding to it has caused.
+type Meter {
+  places: PlaceTable = PlaceTable.new(),
+  entities: List<Entity> = [],
+  reindexed: Size = 0,
+  filled: Size = 0,
+}
+
+fn Meter.add(edit self, entity: Entity) {
+  (patience, was_wide, slots) = (@places.patience, @places.is_wide, @places.slots.size)
+  @entities.push(entity)
+  @places.add_last(@entities)
+
+  // add_last claims that only a rebuild does either of these.
+  if @places.patience != patience - 1 or @places.is_wide != was_wide {
+    @reindexed += @entities.size
+    @filled += @places.slots.size
+  } else {
+    @filled += @places.slots.size - slots
+  }
+}
+
+fn Meter.remove(edit self, place: Size) {
+  @places.unset(@entities.swap_remove(place))
+  if place < @entities.size { @places.set(@entities[place], place) }
+}
+
+// The limits are for each insert, and are the same whatever the size of the column.
+fn Meter.expect_constant_work(self, inserts: Size) {
+  expect @reindexed <= 18 * inserts and @filled <= 16_384 * inserts
+}
+
+test "an insert's share of the rebuilds is constant while a column grows, or replaces its entities" {
+  set_time_limit(120s)
+  numbering = each(Numbering.all)
+  size = each(5, 300, 10_000, 100_000)
+  var meter = Meter {}
+  for n in 0..100_000 {
+    if n >= size { meter.remove(n % size) }
+    meter.add(numbering.entity(n))
+  }
+
+  meter.expect_constant_work(100_000)
+}
+
+test "a column that hovers where its slots widen isn't rebuilt at each crossing" {
+  set_time_limit(120s)
+  numbering = each(Numbering.all)
+  var meter = Meter {}
+  for n in 0..150_000 {
+    if meter.entities.size == 65_537 {
+      for place in 0..4 { meter.remove(place) }
+    }
+
+    meter.add(numbering.entity(n))
+  }
+
+  meter.expect_constant_work(150_000)
+}

@@ -18,10 +18,15 @@ const sample_size = 512
 pub fn window_around(entities: [u32]) -> Window {
   require not entities.is_empty()
 
+  // Filling the window's slots takes time in proportion to the entities, however they're spread.
+  claim result.size <= 64 + 1344 * entities.size
+
   step = entities.size.ceil_div(sample_size)
   var sample = List.filled_by(entities.size / step, at => entities[at * step])
   sample.sort_by_int(entity => Int(entity))
   (low, high) = best_run(sample, slots_per_entity(entities.size) * step)
+  prove step * sample.size <= entities.size
+  prove high - low <= 1024 * entities.size
 
   // The sample may have missed the run's ends. There's more room above, as numbers tend to rise.
   length = high - low
@@ -34,11 +39,15 @@ pub fn window_around(entities: [u32]) -> Window {
 // `worth`, and each slot from one end to the other costs 1. A run never crosses a wide gap, even if
 // it could pay for it, since two distant ranges would then take far more memory than they fill.
 fn best_run(sorted: [u32], worth: Int) -> (Int, Int) {
-  require not sorted.is_empty()
+  require not sorted.is_empty(), worth >= 0
+  claim 0 <= result.1 - result.0 <= worth * sorted.size
 
   var low = Int(sorted[0]), gain = 0
   var best = (low, low), best_gain = 0
   for at in 1..sorted.size {
+    invariant gain >= 0 and 0 <= sorted[at - 1] - low <= worth * at - gain
+    invariant 0 <= best.1 - best.0 <= worth * at
+
     gap = Int(sorted[at] - sorted[at - 1])
     gain += worth - gap
     if gain < 0 or gap > 8 * worth { (low, gain) = (Int(sorted[at]), 0) }
