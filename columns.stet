@@ -2,7 +2,19 @@
 
 pub module
 
-part column, filter, matches, sieve, walk, join, removals, update, group, group_join, proofs/turns
+part column
+part filter
+part matches
+part driver
+part sieve
+part batch
+part walk
+part join
+part removals
+part update
+part group
+part group_join
+part proofs/turns
 
 import ./sparse/block {
   Mask, Places, all_of, bits_below, block_at, block_size, each_in, each_in_dense,

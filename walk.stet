@@ -203,34 +203,6 @@ inline fn each_match_by_block<n, E>(
   prove turn == matches.size
 }
 
-// Looks up the batch of blocks that begins at a place, and returns how many there are.
-inline fn find_batch<n>(
-  edit batch: [Matches<n>; batch_size],
-  sets: [read EntitySet; n],
-  sieve: Sieve,
-  driver: [Entity],
-  first: Size,
-) -> Size {
-  require first < driver.size
-  proved require sieve.is_for(driver) and sieve.role.names(sets, driver) and first % block_size == 0
-  claim 0 < result <= batch_size and first + (result - 1) * block_size < driver.size
-  claim result == batch_size or first + result * block_size >= driver.size
-  claim every at in 0..result {
-    batch[at].are_in_block(sets, sieve.filter, driver, first + at * block_size)
-  }
-
-  count = min(batch_size, (driver.size - first).ceil_div(block_size))
-  for at in 0..count {
-    invariant every done in 0..at {
-      batch[done].are_in_block(sets, sieve.filter, driver, first + done * block_size)
-    }
-
-    batch[at].find(sets, sieve, driver, first + at * block_size)
-  }
-
-  count
-}
-
 // Returns the place in each set of the driver's entity at a place, or none if a set lacks it.
 inline fn places_in<n>(
   sets: [read EntitySet; n],
@@ -249,117 +221,4 @@ inline fn places_in<n>(
   }
 
   places
-}
-
-// This many blocks are looked up before any is visited, so that their cache misses overlap.
-const batch_size = 4
-
-// The matches in one of the driver's blocks, and their places in each of a join's n sets.
-type Matches<n> { mask: Mask, places: [Places; n] }
-
-// Whether these are the matches in the block that begins at a place, and their true places.
-spec fn Matches.are_in_block(
-  self,
-  sets: [read EntitySet; n],
-  filter: Filter,
-  driver: [Entity],
-  start: Int,
-) -> Bool {
-  marks_matches(@mask, sets, filter, driver, start) and every k in 0..block_size {
-    if has_bit(@mask, k) {
-      every at in 0..n { sets[at].place_of(driver[start + k]) == Int(@places[at][k]) }
-    }
-  }
-}
-
-// Starts again with the block that begins at a place.
-inline fn Matches.find(
-  edit self,
-  sets: [read EntitySet; n],
-  sieve: Sieve,
-  driver: [Entity],
-  start: Size,
-) {
-  proved require sieve.is_for(driver) and start % block_size == 0
-  proved require sieve.role.names(sets, driver)
-  claim @are_in_block(sets, sieve.filter, driver, start)
-
-  block = block_at(driver, start)
-  var mask = sieve.allowed_in(driver, start, edit @places[0])
-  for at in 0..n {
-    invariant every k in 0..block_size {
-      has_bit(mask, k)
-        == (start + k < driver.size and is_match(sets[..at], sieve.filter, driver[start + k]))
-    }
-
-    invariant every k in 0..block_size {
-      if has_bit(mask, k) {
-        every done in 0..at {
-          sets[done].place_of(driver[start + k]) == Int(@places[done][k])
-        }
-      }
-    }
-
-    if sieve.role == :joined(at) {
-      // Only the positions past the end of the last block can wrap, and those are never read.
-      for k in 0..block_size { @places[at][k] = u32(start) +% u32(k) }
-    } else if mask != 0 {
-      mask = sets[at].find_block(block, mask, edit @places[at])
-    }
-  }
-
-  @mask = mask
-}
-
-inline fn Matches.places_of(self, k: Size) -> [Size; n] {
-  claim every at in 0..n { result[at] == @places[at][k] }
-
-  var row: [Size; n] = [0; n]
-  for at in 0..n { row[at] = @places[at][k] }
-  row
-}
-
-// Where a join's driver was named: among the joined columns, or among those that its filter
-// requires. The driver's own entities don't have to be looked up there.
-type Role = joined(Size) | required(Size)
-
-// Whether a role that's among the joined sets is that of one with the driver's entities.
-spec fn Role.names(self, sets: [read EntitySet], driver: [Entity]) -> Bool {
-  opaque
-  every at, set in sets {
-    if self == :joined(at) { set.entities == driver }
-  }
-}
-
-// Returns the smallest of the sets that a join requires. A tie goes to the earliest.
-fn choose_driver(sets: [read EntitySet], filter: Filter) -> (read EntitySet, Role) {
-  require not sets.is_empty()
-  claim sets.all(set => result.0.entities.size <= set.entities.size)
-  claim filter.required.all(set => result.0.entities.size <= set.entities.size)
-  claim result.0.entities == filter.driver(smallest_of(sets))
-  claim result.1.names(sets, result.0.entities) and result.1.skips_safely(filter, result.0.entities)
-  claim match result.1 {
-    :joined(at) => result.0.entities == sets[at].entities
-    :required(at) => result.0.entities == filter.required[at].entities
-  }
-
-  var driver = sets[0], role = Role.joined(0)
-  for at, set in sets {
-    invariant driver.entities == smallest_of(sets[..max(at, 1)])
-
-    if set.entities.size < driver.entities.size { (driver, role) = (set, :joined(at)) }
-  }
-
-  for at, set in filter.required {
-    invariant driver.entities
-      == if at == 0 {
-        smallest_of(sets)
-      } else {
-        shorter(smallest_of(sets), smallest_of(filter.required[..at]))
-      }
-
-    if set.entities.size < driver.entities.size { (driver, role) = (set, :required(at)) }
-  }
-
-  (driver, role)
 }
