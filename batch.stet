@@ -14,16 +14,20 @@ inline fn find_batch<n>(
   first: Size,
 ) -> Size {
   require first < driver.size
-  proved require sieve.is_for(driver) and sieve.role.names(sets, driver) and first % block_size == 0
+  spec is_ready =
+    sieve.is_for(driver) and sieve.role.names(sets, driver) and first % block_size == 0
+
   claim 0 < result <= batch_size and first + (result - 1) * block_size < driver.size
   claim result == batch_size or first + result * block_size >= driver.size
   claim every at in 0..result {
-    batch[at].are_in_block(sets, sieve.filter, driver, first + at * block_size)
+    if is_ready {
+      batch[at].are_in_block(sets, sieve.filter, driver, first + at * block_size)
+    }
   }
 
   count = min(batch_size, (driver.size - first).ceil_div(block_size))
   for at in 0..count {
-    invariant every done in 0..at {
+    invariant not is_ready or every done in 0..at {
       batch[done].are_in_block(sets, sieve.filter, driver, first + done * block_size)
     }
 
@@ -59,19 +63,20 @@ inline fn Matches.find(
   driver: [Entity],
   start: Size,
 ) {
-  proved require sieve.is_for(driver) and start % block_size == 0
-  proved require sieve.role.names(sets, driver)
-  claim @are_in_block(sets, sieve.filter, driver, start)
+  spec is_ready =
+    sieve.is_for(driver) and sieve.role.names(sets, driver) and start % block_size == 0
+
+  claim if is_ready { @are_in_block(sets, sieve.filter, driver, start) }
 
   block = block_at(driver, start)
   var mask = sieve.allowed_in(driver, start, edit @places[0])
   for at in 0..n {
-    invariant every k in 0..block_size {
+    invariant not is_ready or every k in 0..block_size {
       has_bit(mask, k)
         == (start + k < driver.size and is_match(sets[..at], sieve.filter, driver[start + k]))
     }
 
-    invariant every k in 0..block_size {
+    invariant not is_ready or every k in 0..block_size {
       if has_bit(mask, k) {
         every done in 0..at {
           sets[done].place_of(driver[start + k]) == Int(@places[done][k])

@@ -9,9 +9,8 @@ pub fn Group.join<A: Owned, B: Owned, E>(
   filter: Filter = Filter {},
   visit: fn(Entity, A, B) fails E,
 ) fails E {
+  proof @pairs_share_places()
   each_in_front(@first.index, @front_size, filter, (_, entity, place) => {
-    prove place < @front_size and @first.index.entities[place] == entity
-    prove @second.index.entities[place] == entity
     visit(entity, @first.packed[place], @second.packed[place])
   })
 }
@@ -22,11 +21,10 @@ pub fn Group.update<A: Owned, B: Owned, E>(
   filter: Filter = Filter {},
   visit: fn(Entity, edit A, edit B, edit Removals2) fails E,
 ) fails E {
+  proof @pairs_share_places()
   var removals = Removals2 {}
   failure = failure_of(
     () => each_in_front(@first.index, @front_size, filter, (_, entity, place) => {
-      prove place < @front_size and @first.index.entities[place] == entity
-      prove @second.index.entities[place] == entity
       visit(entity, edit @first.packed[place], edit @second.packed[place], edit removals)
     })
   )
@@ -51,4 +49,12 @@ pub fn Group.edit_columns<A: Owned, B: Owned, E>(
   failure = failure_of(() => change(edit first, edit second))
   self = Group.bind(first, second)
   if take failure is some(e) { fail e }
+}
+
+proof fn Group.pairs_share_places(self) {
+  claim every entity: Entity {
+    if @first.index.place_of(entity) is some(place) and place < @front_size {
+      @second.index.place_of(entity) == place
+    }
+  }
 }

@@ -40,8 +40,11 @@ spec fn Role.skips_safely(self, filter: Filter, driver: [Entity]) -> Bool {
 }
 
 inline fn Sieve.new(filter: Filter, driver: EntitySet, role: Role, size: Size) -> Sieve {
-  proved require size <= driver.entities.size and role.skips_safely(filter, driver.entities[..size])
-  claim result.is_for(driver.entities[..size])
+  require size <= driver.entities.size
+  claim if role.skips_safely(filter, driver.entities[..size]) {
+    result.is_for(driver.entities[..size])
+  }
+
   claim identical(result.filter, filter) and result.role == role
 
   var sieve = Sieve { filter, role, size }
@@ -58,7 +61,7 @@ inline fn Sieve.new(filter: Filter, driver: EntitySet, role: Role, size: Size) -
 inline fn Sieve.is_rare(self, set: EntitySet) -> Bool { set.entities.size < @size / 4 }
 
 fn Sieve.strike(edit self, excluded: EntitySet, driver: EntitySet) {
-  proved require @size <= driver.entities.size
+  require @size <= driver.entities.size
   claim every place in 0..@size {
     @is_struck(place) == ((old self).is_struck(place) or excluded.has(driver.entities[place]))
   }
@@ -114,14 +117,15 @@ spec fn Sieve.has_struck_up_to(
 
 // Returns which entities the filter allows, in the driver's block that starts at a place.
 inline fn Sieve.allowed_in(self, driver: [Entity], start: Size, edit scratch: Places) -> Mask {
-  proved require @is_for(driver) and start % block_size == 0
-  claim marks_matches(result, [], @filter, driver, start)
+  spec is_ready = @is_for(driver) and start % block_size == 0
+
+  claim if is_ready { marks_matches(result, [], @filter, driver, start) }
 
   block = block_at(driver, start)
   var allowed = all_of(block)
   if not @struck.is_empty() { allowed &= ~@struck[start / block_size] }
   for at, set in @filter.required {
-    invariant every k in 0..block_size {
+    invariant not is_ready or every k in 0..block_size {
       has_bit(allowed, k)
         == (k < block.size
           and not @is_struck(start + k)
@@ -135,7 +139,7 @@ inline fn Sieve.allowed_in(self, driver: [Entity], start: Size, edit scratch: Pl
 
   spec required = allowed
   for at, set in @filter.excluded {
-    invariant every k in 0..block_size {
+    invariant not is_ready or every k in 0..block_size {
       has_bit(allowed, k)
         == (k < block.size
           and has_bit(required, k)

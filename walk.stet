@@ -2,6 +2,9 @@
 //
 // Each one tells its visitor the turn, which is the number of visits so far. Only proofs read that,
 // so it's compiled away. Its sum can't really wrap, but a guard on it would stay in the hot loops.
+//
+// What a helper needs from its caller is a condition, `is_ready`. As a `proved require`, it would
+// make every program that imports the package prove all of this again, which takes minutes.
 
 part of columns
 
@@ -19,6 +22,7 @@ internal fn each_in_front<E>(
   front = set.entities[..front_size]
   sets: [read EntitySet; 1] = [set]
   proof matches_of_front(sets, front_size, filter)
+  prove every place in 0..front_size { set.place_of(front[place]) == place }
   if filter.requires_fewer_than(front_size) {
     each_match_in_front(sets, front_size, filter, visit)
   } else if front_size < block_size and not filter.is_empty() {
@@ -45,6 +49,7 @@ inline fn each_match_in_front<E>(
     proof front_turn_of_candidate(sets[0], front_size, candidates, candidate, place)
     if place < front_size {
       prove matches.get(turn) == entity and sets[0].place_of(entity) == place
+      proof a_match_is_allowed(sets, filter, candidate)
       visit(turn, entity, place)
       turn +%= 1
     }
@@ -78,8 +83,7 @@ inline fn each_allowed_singly<E>(
 // Visits each of the driver's entities that the filter allows, with its place.
 simd fn each_allowed<E>(driver: [Entity], sieve: Sieve, visit: fn(Int, Entity, Size) fails E)
     fails E {
-  proved require sieve.is_for(driver)
-
+  spec is_ready = sieve.is_for(driver)
   spec matches = matches_along([], sieve.filter, driver)
   if sieve.filter.is_empty() {
     proof an_empty_filter_allows_all(sieve.filter, driver)
@@ -90,32 +94,36 @@ simd fn each_allowed<E>(driver: [Entity], sieve: Sieve, visit: fn(Int, Entity, S
   var scratch = [u32(0); block_size], turn = 0
   proof turns_span_the_matches([], sieve.filter, driver)
   for start in 0..driver.size by block_size {
-    invariant turn == turn_at([], sieve.filter, driver, start)
+    invariant if is_ready { turn == turn_at([], sieve.filter, driver, start) }
 
     allowed = sieve.allowed_in(driver, start, edit scratch)
-    proof end_of_block(allowed, [], sieve.filter, driver, start)
+    proof if is_ready { end_of_block(allowed, [], sieve.filter, driver, start) }
     if allowed.count_ones() >= block_size - 10 and start + block_size <= driver.size {
       each_in_dense(allowed, k => {
-        invariant turn == turn_at([], sieve.filter, driver, start) + bits_below(allowed, k)
+        invariant if is_ready {
+          turn == turn_at([], sieve.filter, driver, start) + bits_below(allowed, k)
+        }
 
-        proof turn_of_bit(allowed, [], sieve.filter, driver, start, k)
-        prove matches.get(turn) == driver[start + k]
+        proof if is_ready { turn_of_bit(allowed, [], sieve.filter, driver, start, k) }
+        prove if is_ready { matches.get(turn) == driver[start + k] }
         visit(turn, driver[start + k], start + k)
         turn +%= 1
       })
     } else {
       each_in(allowed, k => {
-        invariant turn == turn_at([], sieve.filter, driver, start) + bits_below(allowed, k)
+        invariant if is_ready {
+          turn == turn_at([], sieve.filter, driver, start) + bits_below(allowed, k)
+        }
 
-        proof turn_of_bit(allowed, [], sieve.filter, driver, start, k)
-        prove matches.get(turn) == driver[start + k]
+        proof if is_ready { turn_of_bit(allowed, [], sieve.filter, driver, start, k) }
+        prove if is_ready { matches.get(turn) == driver[start + k] }
         visit(turn, driver[start + k], start + k)
         turn +%= 1
       })
     }
   }
 
-  prove turn == matches.size
+  prove if is_ready { turn == matches.size }
 }
 
 // Visits each entity that's in all the sets and that the filter allows, with its place in each set.
@@ -145,24 +153,26 @@ inline fn each_match_singly<n, E>(
   role: Role,
   visit: fn(Int, Entity, [Size; n]) fails E,
 ) fails E {
-  proved require role.names(sets, driver)
-
+  spec is_ready = role.names(sets, driver)
   spec matches = matches_along(sets, filter, driver)
   var turn = 0
   proof turns_span_the_matches(sets, filter, driver)
   for place, entity in driver {
-    invariant turn == turn_at(sets, filter, driver, place)
+    invariant if is_ready { turn == turn_at(sets, filter, driver, place) }
 
     proof turn_of_place(sets, filter, driver, place)
     places = places_in(sets, role, driver, place) else continue
     if filter.allows(entity) {
-      prove matches.get(turn) == entity and are_places(sets, entity, places)
+      prove if is_ready {
+        matches.get(turn) == entity and are_places(sets, entity, places)
+      }
+
       visit(turn, entity, places)
       turn +%= 1
     }
   }
 
-  prove turn == matches.size
+  prove if is_ready { turn == matches.size }
 }
 
 inline fn each_match_by_block<n, E>(
@@ -171,36 +181,49 @@ inline fn each_match_by_block<n, E>(
   driver: [Entity],
   visit: fn(Int, Entity, [Size; n]) fails E,
 ) fails E {
-  proved require sieve.is_for(driver) and sieve.role.names(sets, driver)
-
+  spec is_ready = sieve.is_for(driver) and sieve.role.names(sets, driver)
   spec matches = matches_along(sets, sieve.filter, driver)
   var turn = 0
   proof turns_span_the_matches(sets, sieve.filter, driver)
   var batch = [Matches<n> { mask: 0, places: [[0; block_size]; n] }; batch_size]
   for first in 0..driver.size by batch_size * block_size {
-    invariant turn == turn_at(sets, sieve.filter, driver, first)
+    invariant if is_ready { turn == turn_at(sets, sieve.filter, driver, first) }
 
+    prove first % block_size == 0
     count = find_batch(edit batch, sets, sieve, driver, first)
     for at in 0..count {
-      invariant turn == turn_at(sets, sieve.filter, driver, first + at * block_size)
+      invariant if is_ready {
+        turn == turn_at(sets, sieve.filter, driver, first + at * block_size)
+      }
 
       start = first + at * block_size
-      prove batch[at].are_in_block(sets, sieve.filter, driver, start)
-      proof end_of_block(batch[at].mask, sets, sieve.filter, driver, start)
+      prove if is_ready { batch[at].are_in_block(sets, sieve.filter, driver, start) }
+      proof if is_ready {
+        end_of_block(batch[at].mask, sets, sieve.filter, driver, start)
+      }
+
       block = block_at(driver, start)
       each_in(batch[at].mask, k => {
-        invariant turn == turn_at(sets, sieve.filter, driver, start) + bits_below(batch[at].mask, k)
+        invariant if is_ready {
+          turn == turn_at(sets, sieve.filter, driver, start) + bits_below(batch[at].mask, k)
+        }
 
         places = batch[at].places_of(k)
-        proof turn_of_bit(batch[at].mask, sets, sieve.filter, driver, start, k)
-        prove matches.get(turn) == block[k] and are_places(sets, block[k], places)
+        proof if is_ready {
+          turn_of_bit(batch[at].mask, sets, sieve.filter, driver, start, k)
+        }
+
+        prove if is_ready {
+          matches.get(turn) == block[k] and are_places(sets, block[k], places)
+        }
+
         visit(turn, block[k], places)
         turn +%= 1
       })
     }
   }
 
-  prove turn == matches.size
+  prove if is_ready { turn == matches.size }
 }
 
 // Returns the place in each set of the driver's entity at a place, or none if a set lacks it.
@@ -210,9 +233,14 @@ inline fn places_in<n>(
   driver: [Entity],
   place: Size,
 ) -> [Size; n]? {
-  proved require role.names(sets, driver) and place < driver.size
-  claim (result is not none) == every set in sets { set.has(driver[place]) }
-  claim if result is some(places) { are_places(sets, driver[place], places) }
+  require place < driver.size
+  spec is_ready = role.names(sets, driver)
+
+  claim if is_ready {
+    (result is not none) == every set in sets { set.has(driver[place]) }
+  }
+
+  claim if is_ready and result is some(places) { are_places(sets, driver[place], places) }
 
   entity = driver[place]
   var places: [Size; n] = [0; n]

@@ -31,6 +31,7 @@ proof fn turn_of_place(sets: [read EntitySet], filter: Filter, driver: [Entity],
 proof fn an_empty_filter_allows_all(filter: Filter, driver: [Entity]) {
   require filter.is_empty()
   claim matches_along([], filter, driver) == driver
+  claim every entity: Entity { filter.allows(entity) }
 }
 
 // A block's matches take their turns in the order of their bits.
@@ -64,6 +65,7 @@ proof fn turn_of_bit(
 
   claim 0 <= start + k < driver.size
     and matches_along(sets, filter, driver).get(turn) == driver[start + k]
+  claim start + k < driver.size and filter.allows(driver[start + k])
 
   turns_of_block(mask, sets, filter, driver, start)
   turn_of_place(sets, filter, driver, start + k)
@@ -124,6 +126,11 @@ proof fn front_turn_of_candidate(
   claim if place < front_size {
     in_front(set, front_size, candidates).get(turn) == candidates[at]
   }
+}
+
+proof fn a_match_is_allowed(sets: [read EntitySet], filter: Filter, turn: Int) {
+  require not sets.is_empty()
+  claim if matches_of(sets, filter).get(turn) is some(entity) { filter.allows(entity) }
 }
 
 // Whichever column drives it, the walk of a front has the right matches.

@@ -80,8 +80,26 @@ proof fn next_position(left: Mask, mask: Mask) {
   claim every k in position + 1..next { not has_bit(mask, k) }
   claim bits_below(mask, next) == bits_below(mask, position) + 1
 
+  lowest_bit_is_cleared(left)
   prove has_bit(mask, position) and position < next
+  prove every k in position + 1..next { not has_bit(left, k) }
+  prove every k in position + 1..next { not has_bit(mask, k) }
   no_bits_between(mask, position + 1, next)
+}
+
+proof fn lowest_bit_is_cleared(left: Mask) {
+  require left != 0
+
+  spec rest = left & (left - 1)
+
+  claim has_bit(left, left.trailing_zeros()) and left.trailing_zeros() < rest.trailing_zeros()
+  claim every k in 0..block_size {
+    has_bit(rest, k) == (has_bit(left, k) and k != left.trailing_zeros())
+  }
+
+  claim every k in 0..block_size {
+    if k < rest.trailing_zeros() { not has_bit(rest, k) }
+  }
 }
 
 proof fn no_bits_between(mask: Mask, from: Int, to: Int) {

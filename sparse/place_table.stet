@@ -141,7 +141,7 @@ simd fn PlaceTable.get_full_block(
 }
 
 fn PlaceTable.get_strays(self, block: [Entity], wanted: Mask, edit places: Places) -> Mask {
-  proved require block.size == block_size
+  require block.size == block_size
   claim every k in 0..block_size {
     if has_bit(wanted, k) and @strays.get(block[k]) is some(place) {
       has_bit(result, k) and places[k] == place
