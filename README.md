@@ -98,16 +98,33 @@ bench/simulation.stet is a whole world of eight columns. Each frame runs five jo
 All these times are from a machine with AVX-512.
 
 ## What's proved, and what's tested
-These are proved, for calls that return:
+Everything here is proved for calls that return or fail. Nothing proves that a call doesn't panic, and bounds that the compiler doesn't prove are checked at run time. The proofs are checked for columns of Int, and for the visitors that this project passes. The laws about visitors are in proved.stet, and matches.stet says what a join has to visit.
+
+**Columns and groups**
 - A column has no holes, and holds no entity twice.
-- Inserting or removing a value, in a column or in one column of a group, does just that, and leaves every other value as it was. So does removing an entity from both of a group's columns. Binding changes no value.
+- Inserting, removing or overwriting a value, in a column or in a group, does just that, and leaves every other value as it was.
 - A group's front section holds exactly the entities that are in both columns, in the same order.
+- Binding and unbinding change no value. `edit_columns` lends the group's own columns, and keeps the values that are left in them, even after a failure.
 
-The proofs are checked for columns of Int, and for the visitors that this project passes. Bounds that the compiler doesn't prove are checked at run time.
+**Joins,** all eight of them, with any filter
+- A visitor is only given matches, each with its own values. For an update that's proved of a visitor that requests removals, but edits nothing.
+- Each join makes one walk of its own columns. The walk reaches every match exactly once, and stops at the first failure.
+- It goes in the order of the smallest required column, and a tie goes to the one that's named first. A group's front section counts as a column.
+- Requesting a removal doesn't change the walk. Once it has ended or failed, each column loses just the entities that were requested for it.
+- An edit changes the visited entity's own values, and no others. That's proved of a visitor that edits one entity and then fails.
 
-The rest is only tested, mostly against plain Maps and a plain version that also fixes every order:
-- A join visits each match once, with its own values, and visits nothing else.
-- The smallest required column drives a join, and removals take effect after it.
-- The index's range covers the largest run of entities, and follows numbers that count up.
+Those proofs go down through the filters, the masks and the block lookups, for both widths of slot and for entities outside the index's range. They stop at the line in each join that hands a match to your visitor. It's only tested that this line calls it once for each match, and that the join passes its failure on.
 
-Tests run vector code a lane at a time, so test/simulation.sh also checks the built simulation, with up to a million entities. The bounds on time are neither proved nor tested.
+**Time**
+- An insert only rebuilds the index when its slots have to widen, or after at least n / 8 inserts since it was rebuilt with n values. A rebuild makes at most 1,344 slots for each value, and 64 more.
+
+That this adds up to constant time for each insert is only tested, by counting the entities and slots that rebuilds go through. No test or proof measures the time of a lookup, a removal or a join.
+
+**Only tested,** mostly against Maps and a plain version that also fixes every order
+- All eight joins from end to end, with visitors that edit, remove and fail, on drivers from a few entities to over 65,535.
+- Where an insert or a removal leaves a column's entities.
+- That the index's range covers the largest run of entities, and follows numbers that count up.
+
+Plain tests run vector code a lane at a time. So test/vectors.sh runs the join tests again on real instructions, and test/simulation.sh checks the built simulation, with up to a million entities.
+
+A program that imports the package proves a few of its claims again, for its own types. test/importer.sh checks that with the example above.
