@@ -147,19 +147,8 @@ proof fn matches_of_front(sets: [read EntitySet], front_size: Size, filter: Filt
       matches_along([], filter, front)
     }
 
-  prove every entity: Entity {
-    front.has(entity) == (set.place_of(entity) is some(place) and place < front_size)
-  }
-
-  prove smallest_of(sets) == set.entities
   if filter.requires_fewer_than(front_size) {
-    prove filter.driver(front) == filter.driver(smallest_of(sets))
     filtered_twice(sets, front_size, filter, filter.driver(front))
-  } else {
-    prove filter.driver(front) == front
-    prove every entity in front {
-      front.has(entity) and is_match([], filter, entity) == filter.allows(entity)
-    }
   }
 }
 

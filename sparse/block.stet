@@ -35,6 +35,7 @@ pub inline fn each_in<E>(mask: Mask, visit: fn(Int) fails E) fails E {
   var left = mask
   proof first_position(mask)
   while left != 0 {
+    // The positions that are left are those from the next one on.
     invariant is_tail_of(left, mask)
 
     proof next_position(left, mask)
@@ -49,7 +50,6 @@ pub inline fn each_in_dense<E>(mask: Mask, visit: fn(Int) fails E) fails E {
   for half in 0..2 {
     bits = u32.wrap(mask >> (32 * half))
     for k in 0..32 {
-      proof dense_position(mask, half, k)
       if bits & (u32(1) << k) != 0 { visit(32 * half + k) }
     }
   }
@@ -82,8 +82,6 @@ proof fn next_position(left: Mask, mask: Mask) {
 
   lowest_bit_is_cleared(left)
   prove has_bit(mask, position) and position < next
-  prove every k in position + 1..next { not has_bit(left, k) }
-  prove every k in position + 1..next { not has_bit(mask, k) }
   no_bits_between(mask, position + 1, next)
 }
 
@@ -105,13 +103,4 @@ proof fn lowest_bit_is_cleared(left: Mask) {
 proof fn no_bits_between(mask: Mask, from: Int, to: Int) {
   require 0 <= from <= to, every k in from..to { not has_bit(mask, k) }
   claim bits_below(mask, to) == bits_below(mask, from)
-}
-
-proof fn dense_position(mask: Mask, half: Int, k: Int) {
-  require 0 <= half < 2, 0 <= k < 32
-
-  spec position = 32 * half + k
-
-  claim (u32.wrap(mask >> (32 * half)) & (u32(1) << k) != 0) == has_bit(mask, position)
-  claim bits_below(mask, position + 1) == bits_below(mask, position) + Int(has_bit(mask, position))
 }

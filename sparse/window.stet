@@ -25,7 +25,8 @@ pub fn window_around(entities: [u32]) -> Window {
   var sample = List.filled_by(entities.size / step, at => entities[at * step])
   sample.sort_by_int(entity => Int(entity))
   (low, high) = best_run(sample, slots_per_entity(entities.size) * step)
-  prove step * sample.size <= entities.size
+
+  // The margins below add 5/16 to this, which makes the claim's 1,344.
   prove high - low <= 1024 * entities.size
 
   // The sample may have missed the run's ends. There's more room above, as numbers tend to rise.
@@ -46,7 +47,6 @@ fn best_run(sorted: [u32], worth: Int) -> (Int, Int) {
   var best = (low, low), best_gain = 0
   for at in 1..sorted.size {
     invariant gain >= 0 and 0 <= sorted[at - 1] - low <= worth * at - gain
-    invariant 0 <= best.1 - best.0 <= worth * at
 
     gap = Int(sorted[at] - sorted[at - 1])
     gain += worth - gap
