@@ -1,6 +1,5 @@
 // Runs all eight joins on drivers of a block or more, beside Maps. The visitors edit, remove and
 // fail.
-import arrays
 import columns { Column, Entity, Filter, Group, join, join2, join3, update, update2, update3 }
 import random
 
@@ -45,7 +44,7 @@ fn doomed(entity: Entity, column: Int) -> Entity { entity -% entity % 8 +% Entit
 // Runs a join. An update's visitor negates each value.
 fn Join.run(
   self,
-  edit columns: [Column<Int>; 3],
+  edit columns: [Column<Int>],
   edit group: Group<Int, Int>,
   filter: Filter,
   edit visits: Visits,
@@ -117,7 +116,7 @@ data Trial {
   narrowing: Narrowing,
   // How many entities there are, and the percentage of them that each joined column has.
   size: Size,
-  percents: [Int; 3] = [100; 3],
+  percents: List<Int> = [100, 100, 100],
   limit: Size? = none,
   seed: u32 = 1,
 }
@@ -126,10 +125,10 @@ data Trial {
 // of visits.
 fn Trial.compare(self) -> ignorable Size {
   var rng = random.new(@seed)
-  stored = arrays.map(@percents, percent => store_some(edit rng, @size, percent))
+  stored = @percents.map(percent => store_some(edit rng, @size, percent))
   required = store_some(edit rng, @size, @narrowing.required else 0)
   excluded = store_some(edit rng, @size, @narrowing.excluded else 0)
-  var columns = arrays.map(stored, each => each.column), group = Group<Int, Int>.new()
+  var columns = stored.map(each => each.column), group = Group<Int, Int>.new()
   var models = stored[..@join.columns].map(each => each.model)
 
   // These are the lists that could drive the join.
@@ -204,7 +203,7 @@ test "every join is right when its columns differ" (
   seed: u32,
 ) {
   var rng = random.stream(seed, 1)
-  percents = arrays.map([0; 3], _ => [20, 70, 95, 100][rng.below(4)])
+  percents = List.filled_by(3, _ => [20, 70, 95, 100][rng.below(4)])
   Trial {
     join,
     narrowing,
