@@ -95,6 +95,11 @@ test "a window moves on with numbers that keep counting up" {
   expect places.window.size < 2000 and places.strays.size <= 2 and places.get(0) == 0
 }
 
+test "the shots get the slots, when each ship is added with seven of them" {
+  entities = List.filled_by(30_000, n => Entity(if n % 8 == 0 { n / 8 } else { (1 << 24) + n }))
+  expect table_of(entities).strays.size < entities.size / 4
+}
+
 // Ways of choosing numbers that keep missing the window.
 type Numbering = up | down | strided | scattered | two_ranges | bursts | widening_gaps
 
