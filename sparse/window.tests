@@ -13,6 +13,23 @@ test "a window covers the larger of two runs" {
   expect entities.all(entity => window.has(entity) == (entity > 1 << 24))
 }
 
+// A simulation adds its entities in a cycle, such as a ship and then its shots. In this one, a
+// third of the turns at most take their numbers from another range.
+test "a window covers most entities, whatever cycle they were added in" (
+  period: u8,
+  other_turns: List<u8>,
+  count: u16,
+) {
+  var is_other = List.filled(3 + Int(period) % 30, false)
+  for turn in other_turns.first_items(is_other.size / 3) { is_other[turn % is_other.size] = true }
+  entities = List.filled_by(100 + Int(count), n => {
+    u32(if is_other[n % is_other.size] { n } else { (1 << 24) + n })
+  })
+
+  window = window_around(entities)
+  expect entities.count(entity => window.has(entity)) > entities.size / 2
+}
+
 test "a window reaches both ends of the numbers" {
   expect window_around([0]).has(0) and window_around([0xffff_ffff]).has(0xffff_ffff)
 }
