@@ -1,5 +1,6 @@
 // Chooses the range of entity numbers that an index gives slots to. A poor choice only costs time
 // or memory, since an index also holds the entities that are outside its window.
+import random
 
 pub data Window { start: u32 = 0, size: u32 = 0 }
 
@@ -21,8 +22,11 @@ pub fn window_around(entities: [u32]) -> Window {
   // Filling the window's slots takes time in proportion to the entities, however they're spread.
   claim result.size <= 64 + 1344 * entities.size
 
+  // The sample takes any one entity from each step. Always taking the first would see just one kind
+  // of entity, in a column whose kinds were added in turn.
   step = entities.size.ceil_div(sample_size)
-  var sample = List.filled_by(entities.size / step, at => entities[at * step])
+  var rng = random.new(0)
+  var sample = List.filled_by(entities.size / step, at => entities[at * step + rng.below(step)])
   sample.sort_by_int(entity => Int(entity))
   (low, high) = best_run(sample, slots_per_entity(entities.size) * step)
 
