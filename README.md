@@ -116,7 +116,8 @@ Everything here is proved for calls that return or fail. Nothing proves that a c
 Those proofs go down through the filters, the masks and the block lookups, for both widths of slot and for entities outside the index's range. They stop at the line in each join that hands a match to your visitor. It's only tested that this line calls it once for each match, and that the join passes its failure on.
 
 **Time**
-- An insert only rebuilds the index when its slots have to widen, or after at least n / 8 inserts since it was rebuilt with n values. A rebuild makes at most 1,344 slots for each value, and 64 more.
+- An insert only rebuilds the index when its slots have to widen, or after at least n / 8 inserts since it was rebuilt with n values.
+- An insert never grows the index past 1,344 slots for each value, and 65 more.
 
 That this adds up to constant time for each insert is only tested, by counting the entities and slots that rebuilds go through. No test or proof measures the time of a lookup, a removal or a join.
 

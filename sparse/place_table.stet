@@ -25,6 +25,7 @@ pub type PlaceTable {
   // How many more entities have to be added before a stray may cause a rebuild.
   patience: Int,
 } where slots.size >= bytes_for(window, is_wide)
+  claim @slots.size == bytes_for(@window, @is_wide)
   // There's a spare slot after the window's, which is always vacant.
   claim every at in Int(@window.size) * (if @is_wide { 4 } else { 2 })..@slots.size {
     @slots[at] == 0xff
@@ -169,10 +170,15 @@ fn PlaceTable.get_strays(self, block: [Entity], wanted: Mask, edit places: Place
   found
 }
 
-// Gives an entity a place, and leaves the window and the slots' width as they are.
+// Whether the window, the slots' width and the wait for a rebuild are all as they were.
+spec fn PlaceTable.keeps_layout_of(self, before: PlaceTable) -> Bool {
+  @window == before.window and @is_wide == before.is_wide and @patience == before.patience
+}
+
+// Gives an entity a place.
 pub inline fn PlaceTable.set(edit self, entity: Entity, place: Place) {
   require @can_hold(place)
-  claim @get(entity) == place
+  claim @get(entity) == place and @keeps_layout_of(old self)
   claim every other: Entity { other == entity or @get(other) == (old self).get(other) }
 
   if not @covers(entity) {
@@ -185,7 +191,7 @@ pub inline fn PlaceTable.set(edit self, entity: Entity, place: Place) {
 }
 
 pub inline fn PlaceTable.unset(edit self, entity: Entity) {
-  claim @get(entity) is none
+  claim @get(entity) is none and @keeps_layout_of(old self)
   claim every other: Entity { other == entity or @get(other) == (old self).get(other) }
 
   if not @covers(entity) {
@@ -203,6 +209,9 @@ pub inline fn PlaceTable.add_last(edit self, entities: [Entity]) {
   proved require @indexes(entities[..entities.size - 1])
     and @get(entities[entities.size - 1]) is none
   claim @indexes(entities)
+
+  // However far away the entity is, the slots that it brings are in proportion to the list.
+  claim @window.size <= max(old @window.size, 64 + 1344 * entities.size)
 
   // A rebuild waits until the patience has run out, unless the slots have to widen. Each entity
   // uses up one, and a rebuild of n entities buys n / 8, so an insert's share of the rebuilds is
