@@ -101,7 +101,7 @@ All these times are from a machine with AVX-512.
 Everything here is proved for calls that return or fail. Nothing proves that a call doesn't panic, and bounds that the compiler doesn't prove are checked at run time. The proofs are checked for columns of Int, and for the visitors that this project passes. The laws about visitors are in proved.stet, and matches.stet says what a join has to visit.
 
 **Columns and groups**
-- A column has no holes, and holds no entity twice.
+- A column has no holes. `entities()` has each of its entities once, and `values()` has their values in the same order.
 - Inserting, removing or overwriting a value, in a column or in a group, does just that, and leaves every other value as it was.
 - A group's front section holds exactly the entities that are in both columns, in the same order.
 - Binding and unbinding change no value. `edit_columns` lends the group's own columns, and keeps the values that are left in them, even after a failure.
@@ -116,6 +116,7 @@ Everything here is proved for calls that return or fail. Nothing proves that a c
 Those proofs go down through the filters, the masks and the block lookups, for both widths of slot and for entities outside the index's range. They stop at the line in each join that hands a match to your visitor. It's only tested that this line calls it once for each match, and that the join passes its failure on.
 
 **Time**
+- A join only walks an excluded column if that's smaller than its driver.
 - An insert only rebuilds the index when its slots have to widen, or after at least n / 8 inserts since it was rebuilt with n values.
 - An insert never grows the index past 1,344 slots for each value, and 65 more.
 

@@ -17,7 +17,11 @@ pub fn Column.new() -> Column<T> {
 
 pub fn Column.size(self) -> Size { @packed.size }
 
-pub fn Column.is_empty(self) -> Bool { @packed.is_empty() }
+pub fn Column.is_empty(self) -> Bool {
+  claim result == (@size() == 0)
+
+  @packed.is_empty()
+}
 
 pub fn Column.has(self, entity: Entity) -> Bool {
   claim result == (@get(entity) is not none)

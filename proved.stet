@@ -377,6 +377,17 @@ pub fn lent_columns_come_back(
   })
 }
 
+// The packed arrays have each of a column's entities once, with its own value at the same place.
+pub proof fn packed_arrays_agree_with_get(column: Column<Int>) {
+  spec entities = column.entities()
+  spec values = column.values()
+
+  claim entities.size == column.size() and values.size == column.size()
+  claim every entity: Entity { entities.has(entity) == column.has(entity) }
+  claim every place in 0..entities.size { column.get(entities[place]) == values[place] }
+  claim every place in 0..entities.size { not entities[..place].has(entities[place]) }
+}
+
 // Writing through get changes that one value.
 pub fn a_column_is_edited_in_place(edit column: Column<Int>, entity: Entity, a: Int) {
   claim column.get(entity) == if (old column).has(entity) { some(a) } else { none }

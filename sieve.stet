@@ -47,6 +47,9 @@ inline fn Sieve.new(filter: Filter, driver: EntitySet, role: Role, size: Size) -
 
   claim identical(result.filter, filter) and result.role == role
 
+  // A large excluded column is never walked, since that would cost more than walking the driver.
+  claim before Sieve.strike(_, excluded, _) { excluded.entities.size < size }
+
   var sieve = Sieve { filter, role, size }
   for at, set in filter.excluded {
     invariant sieve.has_struck(filter.excluded[..at], driver.entities[..size])
