@@ -357,6 +357,105 @@ pub fn group_update_keeps_changes(
   })
 }
 
+// These visitors edit every entity that they're given, and fail once they've edited `last`, if it
+// comes up. Each edit stays, nothing else changes, and the update fails just when its visitor has.
+pub fn update_keeps_every_edit(
+  edit column: Column<Int>,
+  filter: Filter,
+  last: Entity,
+  edit visited: List<Entity>,
+) {
+  require visited.is_empty()
+  claim shows_edits(column, old column, visited, 0)
+  claim fails == visited.has(last)
+
+  update(edit column, filter, (entity, edit a, _) => {
+    invariant shows_edits(column, old column, visited, 0) and not visited.has(last)
+
+    a = mark(entity, 0)
+    note_visit(edit visited, entity, last)
+  })
+}
+
+pub fn update2_keeps_every_edit(
+  edit first: Column<Int>,
+  edit second: Column<Int>,
+  filter: Filter,
+  last: Entity,
+  edit visited: List<Entity>,
+) {
+  require visited.is_empty()
+  claim shows_edits(first, old first, visited, 0) and shows_edits(second, old second, visited, 1)
+  claim fails == visited.has(last)
+
+  update2(edit first, edit second, filter, (entity, edit a, edit b, _) => {
+    invariant shows_edits(first, old first, visited, 0)
+    invariant shows_edits(second, old second, visited, 1) and not visited.has(last)
+
+    (a, b) = (mark(entity, 0), mark(entity, 1))
+    note_visit(edit visited, entity, last)
+  })
+}
+
+pub fn update3_keeps_every_edit(
+  edit first: Column<Int>,
+  edit second: Column<Int>,
+  edit third: Column<Int>,
+  filter: Filter,
+  last: Entity,
+  edit visited: List<Entity>,
+) {
+  require visited.is_empty()
+  claim shows_edits(first, old first, visited, 0) and shows_edits(second, old second, visited, 1)
+  claim shows_edits(third, old third, visited, 2)
+  claim fails == visited.has(last)
+
+  update3(edit first, edit second, edit third, filter, (entity, edit a, edit b, edit c, _) => {
+    invariant shows_edits(first, old first, visited, 0)
+    invariant shows_edits(second, old second, visited, 1)
+    invariant shows_edits(third, old third, visited, 2) and not visited.has(last)
+
+    (a, b, c) = (mark(entity, 0), mark(entity, 1), mark(entity, 2))
+    note_visit(edit visited, entity, last)
+  })
+}
+
+pub fn group_update_keeps_every_edit(
+  edit group: Group<Int, Int>,
+  filter: Filter,
+  last: Entity,
+  edit visited: List<Entity>,
+) {
+  require visited.is_empty()
+  claim shows_edits(group.first, (old group).first, visited, 0)
+  claim shows_edits(group.second, (old group).second, visited, 1)
+  claim fails == visited.has(last)
+
+  group.update(filter, (entity, edit a, edit b, _) => {
+    invariant shows_edits(group.first, (old group).first, visited, 0)
+    invariant shows_edits(group.second, (old group).second, visited, 1) and not visited.has(last)
+
+    (a, b) = (mark(entity, 0), mark(entity, 1))
+    note_visit(edit visited, entity, last)
+  })
+}
+
+// A value that's different for each entity, and for each of an update's columns.
+fn mark(entity: Entity, side: u8) -> Int { 3 * Int(entity) + side }
+
+// Whether the visited entities have their marks, and every other value is as it was.
+spec fn shows_edits(column: Column<Int>, before: Column<Int>, visited: [Entity], side: u8) -> Bool {
+  every entity: Entity {
+    column.get(entity)
+      == if visited.has(entity) { some(mark(entity, side)) } else { before.get(entity) }
+  }
+}
+
+fn note_visit(edit visited: List<Entity>, entity: Entity, last: Entity) {
+  visited.push(entity)
+  if entity == last { fail Stop {} }
+}
+
 // The closure is lent the group's own columns. Whatever it leaves in them is what the group then
 // holds, even if it fails, and its failure is passed on.
 pub fn lent_columns_come_back(
