@@ -110,10 +110,11 @@ Everything here is proved for calls that return or fail. Nothing proves that a c
 - A visitor is only given matches, each with its own values. For an update that's proved of a visitor that requests removals, but edits nothing.
 - Each join makes one walk of its own columns. The walk reaches every match exactly once, and stops at the first failure.
 - It goes in the order of the smallest required column, and a tie goes to the one that's named first. A group's front section counts as a column.
+- A join fails just when its visitor has, and doesn't call it again after that.
 - Requesting a removal doesn't change the walk. Once it has ended or failed, each column loses just the entities that were requested for it.
 - An edit changes the visited entity's own values, and no others, and it stays whether the update ends or fails. That's proved of a visitor that edits every entity, and of one that edits one entity, requests removals and fails.
 
-Those proofs go down through the filters, the masks and the block lookups, for both widths of slot and for entities outside the index's range. They stop at the line in each join that hands a match to your visitor. It's only tested that this line calls it once for each match, and that the join passes its failure on.
+Those proofs go down through the filters, the masks and the block lookups, for both widths of slot and for entities outside the index's range. They leave a gap at the line in each join that hands a match to your visitor. It's only tested that this line calls it once for each match, that one visit's requests are still there at the next, and that the failure is the visitor's own.
 
 **Time**
 - A join only walks an excluded column if that's smaller than its driver.

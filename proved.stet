@@ -456,6 +456,74 @@ fn note_visit(edit visited: List<Entity>, entity: Entity, last: Entity) {
   if entity == last { fail Stop {} }
 }
 
+// A join also fails just when its visitor has, and doesn't call it again after that.
+pub fn join_passes_failure_on(
+  column: Column<Int>,
+  filter: Filter,
+  last: Entity,
+  edit visited: List<Entity>,
+) {
+  require visited.is_empty()
+  claim fails == visited.has(last)
+
+  join(column, filter, (entity, _) => {
+    invariant not visited.has(last)
+
+    note_visit(edit visited, entity, last)
+  })
+}
+
+pub fn join2_passes_failure_on(
+  first: Column<Int>,
+  second: Column<Int>,
+  filter: Filter,
+  last: Entity,
+  edit visited: List<Entity>,
+) {
+  require visited.is_empty()
+  claim fails == visited.has(last)
+
+  join2(first, second, filter, (entity, _, _) => {
+    invariant not visited.has(last)
+
+    note_visit(edit visited, entity, last)
+  })
+}
+
+pub fn join3_passes_failure_on(
+  first: Column<Int>,
+  second: Column<Int>,
+  third: Column<Int>,
+  filter: Filter,
+  last: Entity,
+  edit visited: List<Entity>,
+) {
+  require visited.is_empty()
+  claim fails == visited.has(last)
+
+  join3(first, second, third, filter, (entity, _, _, _) => {
+    invariant not visited.has(last)
+
+    note_visit(edit visited, entity, last)
+  })
+}
+
+pub fn group_join_passes_failure_on(
+  group: Group<Int, Int>,
+  filter: Filter,
+  last: Entity,
+  edit visited: List<Entity>,
+) {
+  require visited.is_empty()
+  claim fails == visited.has(last)
+
+  group.join(filter, (entity, _, _) => {
+    invariant not visited.has(last)
+
+    note_visit(edit visited, entity, last)
+  })
+}
+
 // The closure is lent the group's own columns. Whatever it leaves in them is what the group then
 // holds, even if it fails, and its failure is passed on.
 pub fn lent_columns_come_back(
