@@ -3,7 +3,8 @@
 ## Open questions
 - **Which columns does a removal in a join apply to?** The spec doesn't say. The visitor chooses one of the columns that the join edits, or all of them. There's no registry of columns, so nothing removes an entity from every column at once.
 - **What if a join fails partway?** The removals that were requested so far still take effect, just as the edits that were made so far stay.
-- **Can a column be in two groups?** No, since each group would need the column in an order of its own.
+- **Can a column be in two groups?** No, since each group would need the column in an order of its own. But nothing refuses it: a column that's used again after `Group.bind` is copied without a warning, and the two then drift apart. Making `Column` a `unique type` would refuse that, and would also stop users from copying a column or a world that holds one.
+- **How much memory may an index take?** The spec gives no limit. A large column spends up to about 170 slots on an entity to keep it out of the hash table, so a million entities that are 100 apart take about 450 MB. A lower limit would save most of that, and make their joins several times slower.
 
 ## Rules that must always hold
 1. An entity's value is the last one that I stored for it, whatever happens to other entities.

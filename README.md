@@ -43,7 +43,7 @@ An `Entity` is any u32 that you choose. Lookups and removals take constant time,
 | `entities()`, `values()` | The packed arrays, in the same order. You can change the values. |
 | `size()`, `is_empty()`, `clear()` | As on a list. |
 
-The index has a slot for each number in one range, around most of the column's entities. A slot takes two bytes, or four once the column has over 65,535 values. Entities outside the range go in a hash table, and joins on those are three to five times slower. So keep your numbers close together. You can reuse them or keep counting up, since an insert now and then rebuilds the index around the entities that are there. Removals free no memory, but `clear` does. A column holds at most 2^32 - 1 values.
+The index has a slot for each number in one range, around the column's main run of entities. A slot takes two bytes, or four once the column has over 65,535 values. Entities outside the range go in a hash table, and joins on those are three to five times slower with 10,000 entities, and about ten times with a million. Unused numbers inside it cost memory: a million entities that are 100 apart take about 450 MB. So keep your numbers close together. You can reuse them or keep counting up, since an insert now and then rebuilds the index around the entities that are there. Removals free no memory, but `clear` does. A column holds at most 2^32 - 1 values.
 
 ## Joins
 | Columns | To read | To edit and remove | The visitor gets |
@@ -63,6 +63,8 @@ A visitor can directly change a column that isn't part of the join. The compiler
 
 ## Groups
 A group owns two columns. The entities that are in both come first in each, in the same order, so the group's joins find their values without any lookups.
+
+Once you've bound a column, reach it only through the group. If you use its old name again, or bind it twice, the group gets a copy without any warning, and changes to one don't reach the other.
 
 | `Group<A, B>` | What it does |
 |-|-|
@@ -98,7 +100,7 @@ bench/simulation.stet is a whole world of eight columns. Each frame runs five jo
 All these times are from a machine with AVX-512.
 
 ## What's proved, and what's tested
-Everything here is proved for calls that return or fail. Nothing proves that a call doesn't panic, and bounds that the compiler doesn't prove are checked at run time. The proofs are checked for columns of Int, and for the visitors that this project passes. The laws about visitors are in proved.stet, and matches.stet says what a join has to visit.
+Everything here is proved for calls that return or fail. Nothing proves that a call doesn't panic, and bounds that the compiler doesn't prove are checked at run time. Each proof is checked for a few types of value, such as Int and F32, and for the visitors that this project passes. The laws about visitors are in proved.stet, and matches.stet says what a join has to visit.
 
 **Columns and groups**
 - A column has no holes. `entities()` has each of its entities once, and `values()` has their values in the same order.
@@ -126,7 +128,7 @@ That this adds up to constant time for each insert is only tested, by counting t
 **Only tested,** mostly against Maps and a plain version that also fixes every order
 - All eight joins from end to end, with visitors that edit, remove and fail, on drivers from a few entities to over 65,535.
 - Where an insert or a removal leaves a column's entities.
-- That the index's range covers the largest run of entities, and follows numbers that count up.
+- That the index's range covers the largest run of entities, whatever cycle they were added in, and follows numbers that count up.
 
 Plain tests run vector code a lane at a time. So test/vectors.sh runs the join tests again on real instructions, and test/simulation.sh checks the built simulation, with up to a million entities.
 

@@ -23,6 +23,30 @@ test "an entity is in the front section only while it has both values" {
   expect group.entities().is_empty() and group.second.get(2) == 40
 }
 
+unique type Ticket { number: Int }
+
+test "a group holds values that can't be copied, and a stored none completes a pair" {
+  var group = Group<Ticket, Int?>.new()
+  group.insert(1, Ticket { number: 5 }, none)
+  group.insert(2, Ticket { number: 6 }, none)
+  expect group.insert_second(1, none) is some(none) and group.entities() == [1, 2]
+
+  group.update((_, edit ticket, _, _) => ticket.number += 10)
+  group.edit_columns((_, edit second) => expect second.remove(1) is some(none))
+  expect group.entities() == [2] and group.remove_second(2) is some(none)
+
+  (tickets, targets) = group.unbind()
+  expect tickets.get(1)?.number == 15 and tickets.get(2)?.number == 16 and targets.is_empty()
+}
+
+test "binding a column that's still in use gives the group a copy" {
+  var shared = numbered([1, 2])
+  var group = Group.bind(shared, numbered([1]))
+  shared.remove(1)
+  group.insert_first(2, 20)
+  expect group.first.values() == [1, 20] and shared.values() == [2]
+}
+
 type Step =
   | insert_first
   | insert_second
