@@ -27,6 +27,7 @@ inline fn find_batch<n>(
 
   count = min(batch_size, (driver.size - first).ceil_div(block_size))
   for at in 0..count {
+    // Looking up a block leaves the earlier ones as they were.
     invariant not is_ready or every done in 0..at {
       batch[done].are_in_block(sets, sieve.filter, driver, first + done * block_size)
     }

@@ -52,6 +52,7 @@ inline fn Sieve.new(filter: Filter, driver: EntitySet, role: Role, size: Size) -
 
   var sieve = Sieve { filter, role, size }
   for at, set in filter.excluded {
+    // The rare sets so far have been struck.
     invariant sieve.has_struck(filter.excluded[..at], driver.entities[..size])
 
     if sieve.is_rare(set) { sieve.strike(set, driver) }
@@ -89,7 +90,6 @@ fn Sieve.strike(edit self, excluded: EntitySet, driver: EntitySet) {
       invariant @has_struck_up_to(old self, excluded, driver, start + k)
 
       place = Int(places[k])
-      prove driver.entities[place] == excluded.entities[start + k]
       if place < @size { @strike_place(place) }
     })
   }

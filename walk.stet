@@ -49,7 +49,6 @@ inline fn each_match_in_front<E>(
     proof front_turn_of_candidate(sets[0], front_size, candidates, candidate, place)
     if place < front_size {
       prove matches.get(turn) == entity and sets[0].place_of(entity) == place
-      proof a_match_is_allowed(sets, filter, candidate)
       visit(turn, entity, place)
       turn +%= 1
     }
@@ -65,7 +64,6 @@ inline fn each_allowed_singly<E>(
 ) fails E {
   spec matches = matches_along([], filter, driver)
   var turn = 0
-  proof turns_span_the_matches([], filter, driver)
   for place, entity in driver {
     invariant turn == turn_at([], filter, driver, place)
 
@@ -86,7 +84,6 @@ simd fn each_allowed<E>(driver: [Entity], sieve: Sieve, visit: fn(Int, Entity, S
   spec is_ready = sieve.is_for(driver)
   spec matches = matches_along([], sieve.filter, driver)
   if sieve.filter.is_empty() {
-    proof an_empty_filter_allows_all(sieve.filter, driver)
     for place in 0..driver.size { visit(place, driver[place], place) }
     return
   }

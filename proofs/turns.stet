@@ -28,12 +28,6 @@ proof fn turn_of_place(sets: [read EntitySet], filter: Filter, driver: [Entity],
   }
 }
 
-proof fn an_empty_filter_allows_all(filter: Filter, driver: [Entity]) {
-  require filter.is_empty()
-  claim matches_along([], filter, driver) == driver
-  claim every entity: Entity { filter.allows(entity) }
-}
-
 // A block's matches take their turns in the order of their bits.
 proof fn turns_of_block(
   mask: Mask,
@@ -87,7 +81,6 @@ proof fn end_of_block(
   claim bits_below(mask, 0) == 0
 
   turns_of_block(mask, sets, filter, driver, start)
-  turns_span_the_matches(sets, filter, driver)
 }
 
 // When a smaller column drives the walk of a set's front, the matches in the whole set are its
@@ -126,11 +119,6 @@ proof fn front_turn_of_candidate(
   claim if place < front_size {
     in_front(set, front_size, candidates).get(turn) == candidates[at]
   }
-}
-
-proof fn a_match_is_allowed(sets: [read EntitySet], filter: Filter, turn: Int) {
-  require not sets.is_empty()
-  claim if matches_of(sets, filter).get(turn) is some(entity) { filter.allows(entity) }
 }
 
 // Whichever column drives it, the walk of a front has the right matches.
