@@ -368,6 +368,7 @@ pub fn update_keeps_every_edit(
   require visited.is_empty()
   claim shows_edits(column, old column, visited, 0)
   claim fails == visited.has(last)
+  claim if fails { visited.last() == last }
 
   update(edit column, filter, (entity, edit a, _) => {
     invariant shows_edits(column, old column, visited, 0) and not visited.has(last)
@@ -387,6 +388,7 @@ pub fn update2_keeps_every_edit(
   require visited.is_empty()
   claim shows_edits(first, old first, visited, 0) and shows_edits(second, old second, visited, 1)
   claim fails == visited.has(last)
+  claim if fails { visited.last() == last }
 
   update2(edit first, edit second, filter, (entity, edit a, edit b, _) => {
     invariant shows_edits(first, old first, visited, 0)
@@ -409,6 +411,7 @@ pub fn update3_keeps_every_edit(
   claim shows_edits(first, old first, visited, 0) and shows_edits(second, old second, visited, 1)
   claim shows_edits(third, old third, visited, 2)
   claim fails == visited.has(last)
+  claim if fails { visited.last() == last }
 
   update3(edit first, edit second, edit third, filter, (entity, edit a, edit b, edit c, _) => {
     invariant shows_edits(first, old first, visited, 0)
@@ -430,6 +433,7 @@ pub fn group_update_keeps_every_edit(
   claim shows_edits(group.first, (old group).first, visited, 0)
   claim shows_edits(group.second, (old group).second, visited, 1)
   claim fails == visited.has(last)
+  claim if fails { visited.last() == last }
 
   group.update(filter, (entity, edit a, edit b, _) => {
     invariant shows_edits(group.first, (old group).first, visited, 0)
@@ -465,6 +469,7 @@ pub fn join_passes_failure_on(
 ) {
   require visited.is_empty()
   claim fails == visited.has(last)
+  claim if fails { visited.last() == last }
 
   join(column, filter, (entity, _) => {
     invariant not visited.has(last)
@@ -482,6 +487,7 @@ pub fn join2_passes_failure_on(
 ) {
   require visited.is_empty()
   claim fails == visited.has(last)
+  claim if fails { visited.last() == last }
 
   join2(first, second, filter, (entity, _, _) => {
     invariant not visited.has(last)
@@ -500,6 +506,7 @@ pub fn join3_passes_failure_on(
 ) {
   require visited.is_empty()
   claim fails == visited.has(last)
+  claim if fails { visited.last() == last }
 
   join3(first, second, third, filter, (entity, _, _, _) => {
     invariant not visited.has(last)
@@ -516,6 +523,7 @@ pub fn group_join_passes_failure_on(
 ) {
   require visited.is_empty()
   claim fails == visited.has(last)
+  claim if fails { visited.last() == last }
 
   group.join(filter, (entity, _, _) => {
     invariant not visited.has(last)
