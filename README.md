@@ -123,7 +123,7 @@ Those proofs go down through the filters, the masks and the block lookups, for b
 - An insert only rebuilds the index when its slots have to widen, or after at least n / 8 inserts since it was rebuilt with n values.
 - An insert never grows the index past 1,344 slots for each value, and 65 more.
 
-That this adds up to constant time for each insert is only tested, by counting the entities and slots that rebuilds go through. No test or proof measures the time of a lookup, a removal or a join.
+That rebuilds cost each insert constant time is only tested, by counting the entities and slots that they go through. No test or proof measures the time of a lookup, a removal or a join.
 
 **Only tested,** mostly against Maps and a plain version that also fixes every order
 - All eight joins from end to end, with visitors that edit, remove and fail, on drivers from a few entities to over 65,535.
