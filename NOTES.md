@@ -1,10 +1,7 @@
 # Notes
 
 ## Open questions
-- **Which columns does a removal in a join apply to?** The spec doesn't say. The visitor chooses one of the columns that the join edits, or all of them. There's no registry of columns, so nothing removes an entity from every column at once.
-- **What if a join fails partway?** The removals that were requested so far still take effect, just as the edits that were made so far stay.
-- **Can a column be in two groups?** No, since each group would need the column in an order of its own. But nothing refuses it: a column that's used again after `Group.bind` is copied without a warning, and the two then drift apart. Making `Column` a `unique type` would refuse that, and would also stop users from copying a column or a world that holds one.
-- **How much memory may an index take?** The spec gives no limit. A large column spends up to about 170 slots on an entity to keep it out of the hash table, so a million entities that are 100 apart take about 450 MB. A lower limit would save most of that, and make their joins several times slower.
+- **Is one wrapper enough for nested joins?** The ticket for worlds wraps each of two nested joins, "if joins need wrapping". Here one `with_destructions` goes around both, and the inner visitor makes its requests to that. A second one inside it doesn't compile, since it could change the columns that the outer join is reading.
 
 ## Rules that must always hold
 1. An entity's value is the last one that I stored for it, whatever happens to other entities.
@@ -13,9 +10,14 @@
 4. A join visits every entity that has all the required properties and none of the excluded ones, once, with its own values, and visits no other.
 5. A join is driven by its smallest required column.
 6. A removal that I request during a join takes effect after the join, and doesn't change what the join visits.
+7. Once I destroy an entity, its handle is never alive again, however often its number is reused.
+8. No two living entities share a number, and a destroyed entity leaves no value behind for its number's next owner.
+9. Destroying an entity changes no other entity's life or values, and requesting it doesn't change what the join visits.
 
 ## Other rules
 - If required columns tie for smallest, the one that's named first drives the join, and a filter's come last.
 - A group's join is driven by its front section, unless the filter requires a column that's smaller than that.
 - A new entity goes at the end of its column, and replacing a value doesn't move it. In a group, completing or breaking a pair reorders both columns.
 - Requesting a removal twice, or for an entity that the column doesn't have, does nothing more.
+- A column is in one group at most.
+- Destroying an entity reorders each column and group as its `remove` would.
