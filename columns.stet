@@ -14,6 +14,8 @@ part removals
 part update
 part group
 part group_join
+part entities
+part world
 part proofs/turns
 
 import ./sparse/block {
@@ -21,5 +23,5 @@ import ./sparse/block {
 }
 import ./sparse/place_table
 
-// Any u32 can be an entity. The caller chooses the numbers.
+// Any u32 can be an entity. The caller chooses the numbers, or has a World hand them out.
 pub type Entity = place_table.Entity
