@@ -16,6 +16,7 @@ part group
 part group_join
 part entities
 part world
+part destructions
 part proofs/turns
 
 import ./sparse/block {

@@ -1,19 +1,19 @@
 import columns { Column, Entity, Group, Handle, World, having, join, join2, without }
 
-data Properties {
+pub data Properties {
   health: Column<Int> = Column.new(),
   frozen: Column<()> = Column.new(),
   motion: Group<Int, Int> = Group.new(),
 }
 
 // Returns a world of the entities from 0 up, and their handles.
-fn world_of(count: Size) -> (World<Properties>, List<Handle>) {
+pub fn world_of(count: Size) -> (World<Properties>, List<Handle>) {
   var world = World.new(Properties {})
   handles = List.filled_by(count, _ => world.entities.create().1)
   (world, handles)
 }
 
-fn create_numbers(edit world: World<Properties>, count: Size) -> List<Entity> {
+pub fn create_numbers(edit world: World<Properties>, count: Size) -> List<Entity> {
   List.filled_by(count, _ => world.entities.create().0)
 }
 
@@ -46,6 +46,10 @@ test "a number's next owner gets no values, and the old handle can't touch it" {
   world.columns.health.insert(0, 7)
   expect world.entities.number_of(handles[0]) is none
   expect not world.destroy(handles[0])
+  world.with_destructions((edit properties, _, edit destructions) => {
+    join(properties.health, (_, _) => destructions.request(handles[0]))
+  })
+
   expect world.entities.is_alive(heir) and world.columns.health.get(0) == 7
   expect create_numbers(edit world, 1) == [1]
 }

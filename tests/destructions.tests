@@ -1,0 +1,125 @@
+import columns { Entity, Handle, World, join, update, without }
+import ./world { Properties, create_numbers, world_of }
+
+data Stop { at: Entity }
+
+// Its entities have health 5, 6, 7 and so on.
+fn healthy_world(count: Size) -> (World<Properties>, List<Handle>) {
+  var (world, handles) = world_of(count)
+  for number in 0..count { world.columns.health.insert(Entity(number), 5 + number) }
+  (world, handles)
+}
+
+test "a group's update still visits the entities whose destruction it requests" {
+  var (world, handles) = world_of(4)
+  for number in 0..4 {
+    world.columns.motion.insert_first(Entity(number), 10 * number)
+  }
+
+  for number in [0, 1, 3] { world.columns.motion.insert_second(Entity(number), 1) }
+
+  var visits = 0
+  world.with_destructions((edit properties, _, edit destructions) => {
+    properties.motion.update((entity, edit position, speed, _) => {
+      visits += 1
+      position += speed
+      if entity == 0 {
+        for number in [0, 2] { destructions.request(handles[number]) }
+      }
+    })
+  })
+
+  motion = world.columns.motion
+  expect visits == 3
+  expect motion.first.size() == 2 and motion.first.get(1) == 11 and motion.first.get(3) == 31
+  expect motion.entities().sorted() == [1, 3]
+  expect motion.first.entities() == motion.second.entities()
+}
+
+// Adds 1 to each health. At entity 0 it requests the destruction of 2, 0 and 2, and creates one.
+fn heal(
+  edit world: World<Properties>,
+  handles: [Handle],
+  last: Entity?,
+  edit visited: List<Entity>,
+) {
+  world.with_destructions((edit properties, edit entities, edit destructions) => {
+    update(edit properties.health, (entity, edit health, _) => {
+      visited.push(entity)
+      health += 1
+      if entity == 0 {
+        for number in [2, 0, 2] { destructions.request(handles[number]) }
+        (number, handle) = entities.create()
+        expect number == 4 and entities.is_alive(handle)
+      }
+
+      expect entities.number_of(handles[entity]) == entity
+      if entity == last { fail Stop { at: entity } }
+    })
+  })
+}
+
+test "destructions follow the join, in the order first requested" {
+  var (world, handles) = healthy_world(4)
+  var visited = List<Entity>()
+  heal(edit world, handles, none, edit visited)
+
+  health = world.columns.health
+  expect visited == [0, 1, 2, 3]
+  expect health.size() == 2 and health.get(1) == 7 and health.get(3) == 9
+  expect create_numbers(edit world, 3) == [0, 2, 5]
+}
+
+test "a join that fails keeps its creations and destructions" {
+  var (world, handles) = healthy_world(4)
+  var visited = List<Entity>()
+  expect heal(edit world, handles, 1, edit visited) fails Stop { at: 1 }
+
+  health = world.columns.health
+  expect world.entities.living.entities().sorted() == [1, 3, 4]
+  expect health.size() == 2 and health.get(1) == 7 and health.get(3) == 8
+}
+
+test "an inner join's requests wait for the outer one" {
+  var (world, handles) = healthy_world(3)
+  var outer = 0, inner = 0
+  world.with_destructions((edit properties, _, edit destructions) => {
+    join(properties.health, (_, _) => {
+      outer += 1
+      join(properties.health, (entity, _) => {
+        inner += 1
+        destructions.request(handles[entity])
+      })
+    })
+  })
+
+  expect outer == 3 and inner == 9
+  expect world.entities.living.is_empty()
+  expect create_numbers(edit world, 3) == [2, 1, 0]
+}
+
+test "a join's removals come before its destructions" {
+  var (world, handles) = healthy_world(5)
+  world.with_destructions((edit properties, _, edit destructions) => {
+    update(edit properties.health, (_, _, edit removals) => {
+      destructions.request(handles[0])
+      removals.request(1)
+    })
+  })
+
+  // The other order would leave 4, 3 and 2.
+  expect world.columns.health.entities() == [3, 4, 2]
+}
+
+test "a join of the living can request destructions" {
+  var (world, _) = healthy_world(2)
+  _ = create_numbers(edit world, 3)
+  world.with_destructions((edit properties, edit entities, edit destructions) => {
+    join(entities.living, without(properties.health), (_, handle) => {
+      destructions.request(handle)
+      expect entities.is_alive(handle)
+    })
+  })
+
+  expect world.entities.living.entities() == [0, 1]
+}
