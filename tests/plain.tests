@@ -72,3 +72,37 @@ pub fn plain_join(required: [[Entity]], excluded: [[Entity]]) -> List<Entity> {
       and not excluded.any(entities => entities.has(entity))
   })
 }
+
+// In place of a handle, an entity has an id, which is its position in `numbers`.
+pub data PlainWorld {
+  columns: [PlainColumn; 3] = [PlainColumn {}, PlainColumn {}, PlainColumn {}],
+  group: PlainGroup = PlainGroup.bind([PlainColumn {}, PlainColumn {}]),
+  // The number that each creation got.
+  numbers: List<Entity> = [],
+  // The number that each destruction freed.
+  freed: List<Entity> = [],
+  // Its values are ids.
+  living: PlainColumn = PlainColumn {},
+}
+
+pub fn PlainWorld.create(edit self) -> Entity {
+  var unused: Entity = 0
+  while @numbers.has(unused) { unused += 1 }
+  number = @freed.last_where(freed => not @living.has(freed)) else unused
+  @living.insert(number, @numbers.size)
+  @numbers.push(number)
+  number
+}
+
+pub fn PlainWorld.number_of(self, id: Size) -> Entity? {
+  if @living.values.has(id) { @numbers[id] } else { none }
+}
+
+pub fn PlainWorld.destroy(edit self, id: Size) -> ignorable Bool {
+  number = @number_of(id) else return false
+  for edit column in @columns { column.remove(number) }
+  for side in 0..2 { @group.remove(side, number) }
+  @living.remove(number)
+  @freed.push(number)
+  true
+}
