@@ -1,0 +1,41 @@
+import columns { Entity, World }
+import sim
+import ./world { Properties, world_of }
+
+// Creates entities that have every property, and then destroys them all.
+fn live_and_die(edit world: World<Properties>, count: Entity) {
+  for _ in 0..count {
+    (number, _) = world.entities.create()
+    world.columns.health.insert(number, 1)
+    world.columns.frozen.insert(number, ())
+    world.columns.motion.insert(number, 2, 3)
+  }
+
+  for number in 0..count {
+    handle = world.entities.handle_of(number) else panic("the lowest numbers are used first")
+    world.destroy(handle)
+  }
+}
+
+test "a world needs no more memory until more entities are alive at once" {
+  count: Entity = each(1, 100)
+  var (world, _) = world_of(0)
+  live_and_die(edit world, count)
+  allocated = sim.bytes_allocated(() => {
+    for _ in 0..10_000 / count { live_and_die(edit world, count) }
+  })
+
+  expect allocated == 0
+}
+
+test "repeating a request takes no memory" {
+  var (world, handles) = world_of(1)
+  world.with_destructions((_, _, edit destructions) => {
+    destructions.request(handles[0])
+    allocated = sim.bytes_allocated(() => {
+      for _ in 0..1000 { destructions.request(handles[0]) }
+    })
+
+    expect allocated == 0
+  })
+}
