@@ -11,7 +11,7 @@ type Numbering = reused | fresh
 const time_step: F32 = 0.016
 const full_health: F32 = 100
 
-type World {
+data Properties {
   motion: Group<Vector, Vector> = Group.new(),
   health: Column<F32> = Column.new(),
   team: Column<u8> = Column.new(),
@@ -19,33 +19,25 @@ type World {
   burning: Column<F32> = Column.new(),
   frozen: Column<()> = Column.new(),
   wind: Column<Vector> = Column.new(),
-  live: List<Entity> = [],
-  freed: List<Entity> = [],
-  next_number: Entity = 0,
-  rng: random.Rng = random.new(1),
-  // What the frames have read.
-  total: F64 = 0,
 }
 
-fn World.draw_vector(edit self) -> Vector {
-  (x, y) = @rng.float32_pair()
+fn draw_vector(edit rng: random.Rng) -> Vector {
+  (x, y) = rng.float32_pair()
   Vector { x, y }
 }
 
-fn World.add_entity(edit self) {
-  entity = @freed.pop() else replace(edit @next_number, @next_number + 1)
-  @live.push(entity)
-  @motion.insert_first(entity, @draw_vector())
-  if @rng.chance(0.75) { @motion.insert_second(entity, @draw_vector()) }
-  if @rng.chance(0.6) { @health.insert(entity, full_health) }
-  if @rng.chance(0.5) { @team.insert(entity, u8(entity % 4)) }
-  if @rng.chance(0.3) { @armor.insert(entity, 0.25) }
-  if @rng.chance(0.05) { @burning.insert(entity, 2) }
-  if @rng.chance(0.05) { @frozen.insert(entity, ()) }
-  if @rng.chance(0.01) { @wind.insert(entity, @draw_vector()) }
+fn Properties.add_entity(edit self, entity: Entity, edit rng: random.Rng) {
+  @motion.insert_first(entity, draw_vector(edit rng))
+  if rng.chance(0.75) { @motion.insert_second(entity, draw_vector(edit rng)) }
+  if rng.chance(0.6) { @health.insert(entity, full_health) }
+  if rng.chance(0.5) { @team.insert(entity, u8(entity % 4)) }
+  if rng.chance(0.3) { @armor.insert(entity, 0.25) }
+  if rng.chance(0.05) { @burning.insert(entity, 2) }
+  if rng.chance(0.05) { @frozen.insert(entity, ()) }
+  if rng.chance(0.01) { @wind.insert(entity, draw_vector(edit rng)) }
 }
 
-fn World.remove_entity(edit self, entity: Entity) {
+fn Properties.remove_entity(edit self, entity: Entity) {
   @motion.remove(entity)
   @health.remove(entity)
   @team.remove(entity)
@@ -55,36 +47,36 @@ fn World.remove_entity(edit self, entity: Entity) {
   @wind.remove(entity)
 }
 
-fn World.move_entities(edit self) {
+fn Properties.move_entities(edit self) {
   @motion.update(without(@frozen), (_, edit position, speed, _) => {
     position.x += speed.x * time_step
     position.y += speed.y * time_step
   })
 }
 
-fn World.heal(edit self) {
+fn Properties.heal(edit self) {
   update2(edit @health, edit @armor, without(@burning), (_, edit health, armor, _) => {
     health += armor * time_step
   })
 }
 
-fn World.burn(edit self) {
+fn Properties.burn(edit self) {
   update2(edit @health, edit @burning, (entity, edit health, damage, edit removals) => {
     health -= damage
     if health <= 0 { removals.first.request(entity) }
   })
 }
 
-fn World.survey(edit self) {
+fn Properties.survey(self) -> F32 {
   var total: F32 = 0
   join3(@motion.first, @health, @team, (_, position, health, team) => {
     total += position.x + position.y + health * F32(team)
   })
 
-  @total += total
+  total
 }
 
-fn World.blow(edit self) {
+fn Properties.blow(edit self) {
   @motion.edit_columns((_, edit speeds) => {
     update2(edit speeds, edit @wind, (_, edit speed, wind, _) => {
       speed.x += wind.x * time_step
@@ -93,48 +85,69 @@ fn World.blow(edit self) {
   })
 }
 
-fn World.look_up(edit self) {
+// Returns the sum of what they read.
+fn Properties.run_joins(edit self) -> F32 {
+  @move_entities()
+  @heal()
+  @burn()
+  total = @survey()
+  @blow()
+  total
+}
+
+fn Properties.look_up(self, choose: fn() -> Entity) -> F32 {
   var total: F32 = 0
-  for _ in 0..@live.size / 20 {
-    entity = @live[@rng.below(@live.size)]
+  for _ in 0..@motion.first.size() / 20 {
+    entity = choose()
     if @motion.first.get(entity) is some(position) { total += position.x }
     if @health.get(entity) is some(health) { total += health }
   }
 
-  @total += total
+  total
 }
 
-fn World.replace_entities(edit self, numbering: Numbering) {
+fn Properties.summary(self, total: F64) -> Text {
+  var order: u64 = 0
+  join(@motion.first, (entity, _) => order = order *% 31 +% u64(entity))
+  "{@motion.front_size} moving, {@health.size()} with health, total {total}, order {order}"
+}
+
+// Entities whose numbers the program hands out itself.
+type ByHand {
+  properties: Properties = Properties {},
+  live: List<Entity> = [],
+  freed: List<Entity> = [],
+  next_number: Entity = 0,
+  rng: random.Rng = random.new(1),
+}
+
+fn ByHand.add_entity(edit self) {
+  entity = @freed.pop() else replace(edit @next_number, @next_number + 1)
+  @live.push(entity)
+  @properties.add_entity(entity, edit @rng)
+}
+
+fn ByHand.replace_entities(edit self, numbering: Numbering) {
   count = @live.size / 100
   for _ in 0..count {
     entity = @live.swap_remove(@rng.below(@live.size))
-    @remove_entity(entity)
+    @properties.remove_entity(entity)
     if numbering is :reused { @freed.push(entity) }
   }
 
   for _ in 0..count { @add_entity() }
 }
 
-fn World.summary(self) -> Text {
-  var order: u64 = 0
-  join(@motion.first, (entity, _) => order = order *% 31 +% u64(entity))
-  "{@motion.front_size} moving, {@health.size()} with health, total {@total}, order {order}"
-}
-
-fn simulate_world(entities: Entity, frames: Size, numbering: Numbering) -> Text {
-  var world = World {}
-  for _ in 0..entities { world.add_entity() }
+fn simulate_by_hand(entities: Entity, frames: Size, numbering: Numbering) -> Text {
+  var units = ByHand {}, total: F64 = 0
+  for _ in 0..entities { units.add_entity() }
   for _ in 0..frames {
-    world.move_entities()
-    world.heal()
-    world.burn()
-    world.survey()
-    world.blow()
-    world.look_up()
-    world.replace_entities(numbering)
+    total += units.properties.run_joins()
+    total += units.properties.look_up(() => units.live[units.rng.below(units.live.size)])
+    units.replace_entities(numbering)
   }
 
-  world.summary()
+  units.properties.summary(total)
 }
 
 fn main() -> u8 {
@@ -142,7 +155,7 @@ fn main() -> u8 {
       and Entity.of(first.to_int() else -1) is some(entities)
       and Size.of(second.to_int() else -1) is some(frames)
       and Numbering.from_name(third.utf8_lossy()) is some(numbering) {
-    Console.print(simulate_world(entities, frames, numbering))
+    Console.print(simulate_by_hand(entities, frames, numbering))
     return 0
   }
 
