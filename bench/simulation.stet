@@ -1,6 +1,6 @@
 // Runs a whole simulation as an ordinary caller would write it. It prints a summary of the final
 // world, which depends on the order of every join, so two builds can be compared by their output.
-import columns { Column, Entity, Group, join, join3, update2, without }
+import columns { Column, Entity, Group, Handle, World, join, join3, update2, without }
 import random
 
 data Vector { x: F32, y: F32 }
@@ -150,15 +150,59 @@ fn simulate_by_hand(entities: Entity, frames: Size, numbering: Numbering) -> Tex
   units.properties.summary(total)
 }
 
+// The same entities in a world, where they're remembered by their handles.
+type InWorld {
+  world: World<Properties> = World.new(Properties {}),
+  live: List<Handle> = [],
+  rng: random.Rng = random.new(1),
+}
+
+fn InWorld.add_entity(edit self) {
+  (entity, handle) = @world.entities.create()
+  @live.push(handle)
+  @world.columns.add_entity(entity, edit @rng)
+}
+
+fn InWorld.look_up(edit self) -> F32 {
+  @world.columns.look_up(() => {
+    handle = @live[@rng.below(@live.size)]
+    @world.entities.number_of(handle) else panic("a destroyed entity leaves the list")
+  })
+}
+
+fn InWorld.replace_entities(edit self) {
+  count = @live.size / 100
+  for _ in 0..count { @world.destroy(@live.swap_remove(@rng.below(@live.size))) }
+  for _ in 0..count { @add_entity() }
+}
+
+fn simulate_in_world(entities: Entity, frames: Size) -> Text {
+  var units = InWorld {}, total: F64 = 0
+  for _ in 0..entities { units.add_entity() }
+  for _ in 0..frames {
+    total += units.world.columns.run_joins()
+    total += units.look_up()
+    units.replace_entities()
+  }
+
+  units.world.columns.summary(total)
+}
+
+// Returns none if there's no such mode.
+fn simulate_mode(entities: Entity, frames: Size, mode: Str) -> Text? {
+  if mode == "world" { return simulate_in_world(entities, frames) }
+  simulate_by_hand(entities, frames, try Numbering.from_name(mode))
+}
+
 fn main() -> u8 {
   if Env.args() is [first, second, third]
       and Entity.of(first.to_int() else -1) is some(entities)
       and Size.of(second.to_int() else -1) is some(frames)
-      and Numbering.from_name(third.utf8_lossy()) is some(numbering) {
-    Console.print(simulate_by_hand(entities, frames, numbering))
+      and simulate_mode(entities, frames, third.utf8_lossy()) is some(summary) {
+    Console.print(summary)
     return 0
   }
 
-  Log.line("usage: simulation ENTITIES FRAMES reused|fresh")
+  Log.line("usage: simulation ENTITIES FRAMES reused|fresh|world")
   2
 }

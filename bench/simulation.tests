@@ -15,3 +15,7 @@ test "a small simulation ends as it always has" {
   expect simulate_by_hand(600, 60, :fresh)
     == "456 moving, 367 with health, total 1708501.4981689453, order 10449279017689776246"
 }
+
+test "a world ends just as reusing numbers by hand does" {
+  expect simulate_in_world(600, 60) == simulate_by_hand(600, 60, :reused)
+}

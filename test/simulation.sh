@@ -27,4 +27,10 @@ for option in "" --no-avx512; do
     "75029 moving, 58140 with health, total 2799384314.8125, order 905653762146308187"
   expect 1000000 10 reused \
     "749607 moving, 599651 with health, total 478908625.25, order 16618733066334351164"
+
+  # A world hands out the same numbers as `reused` does.
+  expect 50000 4000 world \
+    "37472 moving, 29013 with health, total 9374841527.375, order 17569263314792357402"
+  expect 1000000 10 world \
+    "749607 moving, 599651 with health, total 478908625.25, order 16618733066334351164"
 done
