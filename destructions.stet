@@ -8,7 +8,16 @@ pub type Destructions { requested: Set<Handle> = Set() }
 
 // Asks for any entity to be destroyed once the join has ended. It's harmless to ask twice, or for
 // an entity that's dead.
-pub fn Destructions.request(edit self, handle: Handle) { _ = @requested.add(handle) }
+pub fn Destructions.request(edit self, handle: Handle) {
+  claim @requested.keys()
+    == if (old @requested).has(handle) {
+      (old @requested).keys()
+    } else {
+      (old @requested).keys() + [handle]
+    }
+
+  _ = @requested.add(handle)
+}
 
 // Runs a join whose visitor may request destructions, as may those of any joins nested in it. They
 // take effect when it ends, even by a failure. The closure is lent the world's parts, and not the
@@ -19,6 +28,26 @@ pub fn World.with_destructions<C: Columns, E>(
 ) fails E {
   var destructions = Destructions {}
   failure = failure_of(() => run_join(edit @columns, edit @entities, edit destructions))
-  for handle in destructions.requested { @destroy(handle) }
+  destructions.apply(edit self)
   if take failure is some(e) { fail e }
+}
+
+fn Destructions.apply<C: Columns>(self, edit world: World<C>) {
+  claim every handle: Handle {
+    world.entities.number_of(handle)
+      == if @requested.has(handle) { none } else { (old world).entities.number_of(handle) }
+  }
+
+  for requested in @requested {
+    invariant every handle: Handle {
+      world.entities.number_of(handle)
+        == if @requested.has(handle) and not _rest.has(handle) {
+          none
+        } else {
+          (old world).entities.number_of(handle)
+        }
+    }
+
+    world.destroy(requested)
+  }
 }

@@ -1,8 +1,9 @@
 // Laws about the calls that take a closure or lend a value. Their own claims can't say what a
 // caller does with those, so each law makes the real call. Users can't import this file.
 import ./columns {
-  Column, Entity, Filter, Group, Removals, Removals2, Removals3, each_in_front, each_match,
-  front_matches, join, join2, join3, matches_of, update, update2, update3,
+  Column, Entities, Entity, Filter, Group, Handle, Removals, Removals2, Removals3, World,
+  each_in_front, each_match, front_matches, join, join2, join3, matches_of, update, update2,
+  update3,
 }
 import ./sparse/entity_set { EntitySet }
 
@@ -585,4 +586,90 @@ pub fn a_group_is_edited_in_place(edit group: Group<Int, Int>, entity: Entity, a
 // Each call has to prove that.
 fn must_be_identical(a: Column<Int>, b: Column<Int>) {
   proved require identical(a, b)
+}
+
+// The laws about worlds are for one with these columns.
+pub data Properties { health: Column<Int>, frozen: Column<()>, motion: Group<Int, Int> }
+
+spec fn Properties.values_of(self, entity: Entity) -> (Int?, ()?, Int?, Int?) {
+  (@health.get(entity), @frozen.get(entity), @motion.first.get(entity), @motion.second.get(entity))
+}
+
+spec fn Properties.lacks(self, entity: Entity) -> Bool {
+  @values_of(entity) is (none, none, none, none)
+}
+
+// This holds unless the user stores a value under a number that isn't alive.
+spec fn only_the_living_have_values(world: World<Properties>) -> Bool {
+  every number: Entity {
+    world.entities.living.has(number) or world.columns.lacks(number)
+  }
+}
+
+pub proof fn no_two_living_entities_share_a_number(entities: Entities, a: Handle, b: Handle) {
+  require entities.is_alive(a), entities.is_alive(b), a != b
+  claim entities.number_of(a) != entities.number_of(b)
+}
+
+// The living column, handle_of and number_of all tell the same story.
+pub proof fn numbers_and_handles_agree(entities: Entities, number: Entity, handle: Handle) {
+  claim (entities.handle_of(number) == handle) == (entities.number_of(handle) == number)
+  claim entities.handle_of(number) == entities.living.get(number)
+}
+
+// Entities claims that each of its methods keeps `has_destroyed` true, so this is for good.
+pub fn destroying_ends_just_one_life(edit world: World<Properties>, handle: Handle) -> Bool {
+  claim result == (old world).entities.is_alive(handle)
+  claim every other: Handle {
+    other == handle or world.entities.number_of(other) == (old world).entities.number_of(other)
+  }
+
+  claim if (old world).entities.number_of(handle) is some(number) {
+    world.entities.has_destroyed(handle)
+      and world.entities.free_numbers() == (old world).entities.free_numbers() + [number]
+  } else {
+    identical(world, old world)
+  }
+
+  world.destroy(handle)
+}
+
+pub fn destroying_removes_just_its_values(edit world: World<Properties>, handle: Handle) {
+  claim every number: Entity {
+    if (old world).entities.number_of(handle) == number {
+      world.columns.lacks(number)
+    } else {
+      world.columns.values_of(number) == (old world).columns.values_of(number)
+    }
+  }
+
+  claim if only_the_living_have_values(old world) { only_the_living_have_values(world) }
+
+  _ = world.destroy(handle)
+}
+
+pub fn a_new_entity_inherits_nothing(edit world: World<Properties>) -> Entity {
+  proved require only_the_living_have_values(world)
+  claim world.columns.lacks(result) and only_the_living_have_values(world)
+
+  world.entities.create().0
+}
+
+// Requests change nothing until the closure has ended or failed. Then just the requested entities
+// are destroyed, and its failure is passed on.
+pub fn requested_destructions_follow(
+  edit world: World<Properties>,
+  doomed: [Handle],
+  should_fail: Bool,
+) {
+  claim fails == should_fail
+  claim every handle: Handle {
+    world.entities.number_of(handle)
+      == if doomed.has(handle) { none } else { (old world).entities.number_of(handle) }
+  }
+
+  world.with_destructions((_, _, edit destructions) => {
+    for handle in doomed { destructions.request(handle) }
+    if should_fail { fail Stop {} }
+  })
 }

@@ -22,7 +22,12 @@ every record of Columns is Columns {
 pub type World<C: Columns> { pub columns: C, pub entities: Entities }
 
 // Makes a world with no entities, so its columns should be empty.
-pub fn World.new(take columns: C) -> World<C> { World { columns, entities: Entities {} } }
+pub fn World.new(take columns: C) -> World<C> {
+  claim result.entities.living.is_empty() and result.entities.free_numbers().is_empty()
+  claim identical(result.columns, old columns)
+
+  World { columns, entities: Entities {} }
+}
 
 // Removes an entity's values from every column, and frees its number. Returns false, and changes
 // nothing, if it was dead already.
