@@ -1,0 +1,48 @@
+#!/bin/sh
+# Some of a world's rules are kept by the compiler. This checks that it refuses to break each one.
+set -eu
+package=$PWD
+folder=$(mktemp -d)
+trap 'rm -rf "$folder"' EXIT
+
+cd "$folder"
+stet new . tool empty
+stet add "$package" sim/columns
+rm -f src/main.tests
+
+refuses() {
+  cat > src/main.stet <<END
+import sim/columns
+
+fn main() {
+  var world = columns.World.new(columns.Column<Int>.new())
+  (_, handle) = world.entities.create()
+  $2
+  _ = world.destroy(handle)
+}
+END
+  if stet check src/main.stet > report 2>&1 || ! grep -q "error: $1" report; then
+    echo "'$2' wasn't refused as $1:" >&2
+    cat report >&2
+    exit 1
+  fi
+}
+
+# Nothing is destroyed under a join, directly or by an inner wrapper.
+refuses edit-overlap 'columns.join(world.columns, (_, _) => _ = world.destroy(handle))'
+refuses edit-overlap 'columns.join(world.columns, (_, _) => world.with_destructions((_, _, _) => {}))'
+refuses edit-overlap 'world.with_destructions((_, _, _) => _ = world.destroy(handle))'
+refuses edit-overlap 'world.with_destructions((_, _, _) => world.with_destructions((_, _, _) => {}))'
+
+# Nothing is created under a join that uses the living.
+refuses edit-overlap 'columns.join(world.entities.living, (_, _) => _ = world.entities.create())'
+refuses edit-overlap \
+  'columns.join(world.columns, columns.having(world.entities.living), (_, _) => _ = world.entities.create())'
+
+# Only creating and destroying changes the living.
+refuses private-field '_ = world.entities.living.remove(0)'
+refuses private-field 'world.entities.living.values()[0] = handle'
+refuses private-field 'columns.update(edit world.entities.living, (_, _, _) => {})'
+
+# There's no way to make a request that's never carried out.
+refuses private-field '_ = columns.Destructions {}'
