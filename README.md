@@ -1,5 +1,5 @@
 # columns
-Typed columns of optional data, keyed by entity number, for simulations in which each object has its own mix of properties. A column is a packed array with an index from entity to place (a sparse set). Joins visit the entities that have some properties and lack others, and a group keeps two columns' shared entities side by side.
+Typed columns of optional data, keyed by entity number, for simulations in which each object has its own mix of properties. A column is a packed array with an index from entity to place (a sparse set). Joins visit the entities that have some properties and lack others, and a group keeps two columns' shared entities side by side. A world creates entities, and destroys them in all its columns at once.
 
 Add it to a program with `stet add PATH_TO_THIS_FOLDER sim/columns`.
 
@@ -33,7 +33,7 @@ fn main() {
 demo/main.stet is a longer example. Build it with `stet build demo/main.stet -o tmp/demo`.
 
 ## Columns
-An `Entity` is any u32 that you choose. Lookups and removals take constant time, as do inserts (amortized).
+An `Entity` is any u32, which you choose or get from a world. Lookups and removals take constant time, as do inserts (amortized).
 
 | `Column<T>` | What it does |
 |-|-|
@@ -75,6 +75,70 @@ Once you've bound a column, reach it only through the group. If you use its old 
 | `insert(entity, a, b)`, `remove(entity)` | Changes both columns. |
 | `edit_columns((edit first, edit second) => …)` | Lends the columns, as for an `update2` with another column. It then binds them again, which looks at every entity of the smaller one. |
 
+## Worlds
+A world hands out entity numbers, and reuses those of the entities that you destroy. So to remember an entity, keep its `Handle`, which never comes to mean another.
+
+```stet
+import sim/columns { Column, Group, Handle, World, join, without }
+
+data Properties {
+  health: Column<Int> = Column.new(),
+  targets: Column<Handle> = Column.new(),
+  motion: Group<Int, Int> = Group.new(),
+}
+
+fn main() {
+  var world = World.new(Properties {})
+  (hare, hare_handle) = world.entities.create()
+  world.columns.health.insert(hare, 1)
+  world.columns.motion.insert(hare, 0, 5)
+  (fox, _) = world.entities.create()
+  world.columns.targets.insert(fox, hare_handle)
+
+  // Each hunter bites its target, if that's still alive.
+  world.with_destructions((edit properties, edit entities, edit destructions) => {
+    join(properties.targets, (_, target) => {
+      prey = entities.number_of(target) else return
+      edit health = properties.health.get(prey) else return
+      health -= 1
+      if health <= 0 { destructions.request(target) }
+    })
+  })
+
+  // The rock gets the hare's number, but not its values or its handle.
+  (rock, _) = world.entities.create()
+  Console.print("the rock is {rock}")  // the rock is 0
+  if not world.entities.is_alive(hare_handle) { Console.print("the hare is dead") }
+
+  join(world.entities.living, without(world.columns.health), (entity, _) => {
+    Console.print("{entity} has no health")  // 1 has no health, 0 has no health
+  })
+}
+```
+
+You list a world's columns and groups once, as the fields of a `data` record, which may also hold other such records and tuples. A record with private fields needs the line `Properties is Columns { may edit }`.
+
+| `World<C>` | What it does |
+|-|-|
+| `World.new(columns)` | Makes a world from empty columns. |
+| `columns` | Your record, to read, change and join as usual. |
+| `entities.create()` | Returns a number and a handle. It takes the most recently freed number that's still free, or else the lowest never used, starting at 0. |
+| `entities.is_alive(handle)`, `entities.number_of(handle)` | Says whether an entity is alive, and gives its number only while it is. |
+| `entities.handle_of(number)` | The handle of the living entity with that number, or none. |
+| `entities.living` | A column of each living entity's handle, which you can't change. Count it with `size()`, or use it in any reading join or any filter. |
+| `destroy(handle)` | Removes the entity's values from every column and group, frees its number and returns true. For a dead handle it just returns false. |
+| `with_destructions((edit columns, edit entities, edit destructions) => …)` | Wraps a join whose visitor calls `destructions.request(handle)`. |
+
+Handles can be compared, used as keys and stored in columns, and they sort in the order that they were created. A copy of a world is independent, starts with the same handles alive, and would hand out the same numbers. Creating, destroying and checking take constant time (amortized) for a given set of columns, and memory follows the most entities that were alive at once.
+
+**During a join.** Wrap each outermost join in a `with_destructions` of its own. Joins that are nested in it are covered too, and use the same `destructions`. A requested entity stays alive, keeps its number and values, and is still visited, until the closure ends, even by a failure. The destructions then follow the join's own removals, in the order first requested. Repeated requests, and those for dead handles, do nothing.
+
+Any visitor can ask `entities` about handles. It can also create entities, which are alive at once and stay so if the join fails. The compiler refuses that in a join that uses the living. It also refuses `destroy` or `with_destructions` inside a wrapper, or in a join of the world's columns.
+
+**Two limits**
+- A handle only means something in its own world, and in copies of it that are made after the handle.
+- Storing a value under a number that isn't alive is your mistake, and it isn't caught. The number's next owner would get that value.
+
 ## Speed
 These are for 10,000 entities with an F32 in each column, inserted in random order. To time your own machine, run `stet build bench/main.stet -o tmp/bench && tmp/bench 10000`.
 
@@ -88,14 +152,16 @@ These are for 10,000 entities with an F32 in each column, inserted in random ord
 | `update2`, with numbers from all over the u32 range | 92 µs |
 | `join2` with a column of 100 entities | 0.2 µs |
 
-bench/simulation.stet is a whole world of eight columns. Each frame runs five joins, looks up 5% of the entities, and replaces 1%. Run it with `stet build bench/simulation.stet -o tmp/simulation && tmp/simulation 50000 4000 reused`.
+bench/simulation.stet is a whole simulation with eight columns. Each frame runs five joins, looks up 5% of the entities, and replaces 1%. Run it with `stet build bench/simulation.stet -o tmp/simulation && tmp/simulation 50000 4000 reused`. With `reused` or `fresh` it chooses its own numbers. With `world`, a world creates and destroys the entities, and each lookup goes through a handle.
 
 | Entities | Frames | Numbers | Time | Peak memory |
 |-:|-:|-|-:|-:|
 | 50,000 | 4,000 | `reused` | 1.3 s | 3.6 MB |
 | 50,000 | 4,000 | `fresh` | 1.6 s | 8.8 MB |
+| 50,000 | 4,000 | `world` | 1.9 s | 5.0 MB |
 | 5,000 | 40,000 | `reused` | 1.0 s | 0.6 MB |
 | 5,000 | 40,000 | `fresh` | 1.1 s | 1.7 MB |
+| 5,000 | 40,000 | `world` | 1.2 s | 0.8 MB |
 
 All these times are from a machine with AVX-512.
 
@@ -118,6 +184,13 @@ Everything here is proved for calls that return or fail. Nothing proves that a c
 
 Those proofs go down through the filters, the masks and the block lookups, for both widths of slot and for entities outside the index's range. They leave a gap at the line in each join that hands a match to your visitor. It's only tested that this line calls it once for each match, that one visit's requests are still there at the next, and that the failure is the visitor's own.
 
+**Worlds.** What's said of `destroy` and `with_destructions` is proved for a world of two columns and a group.
+- A destroyed entity's handle is never alive again, whatever is created or destroyed later.
+- No two living entities share a number, and `living`, `handle_of`, `number_of` and `is_alive` agree.
+- Creating takes the most recently freed number, or the lowest that isn't alive if none is free, and changes no other entity's life.
+- `destroy` removes all the entity's values, and changes no other entity's life or values. With a dead handle it changes nothing. So if you only store values for the living, a new entity has none.
+- `with_destructions` ends the lives of just the requested entities, whether its closure ends or fails, and fails just when that has. That's proved of a closure that makes any number of requests and does nothing else. That it does so in order, and takes just their values with them, is only tested.
+
 **Time**
 - A join only walks an excluded column if that's smaller than its driver.
 - An insert only rebuilds the index when its slots have to widen, or after at least n / 8 inserts since it was rebuilt with n values.
@@ -127,9 +200,11 @@ That rebuilds cost each insert constant time is only tested, by counting the ent
 
 **Only tested,** mostly against Maps and a plain version that also fixes every order
 - All eight joins from end to end, with visitors that edit, remove and fail, on drivers from a few entities to over 65,535.
-- Where an insert or a removal leaves a column's entities.
+- Where an insert or a removal leaves a column's entities, and the order of the living.
+- Creating entities and requesting destructions from all eight joins, nested joins, and copies of a world.
+- That a world allocates nothing more while the same number of entities come and go.
 - That the index's range covers the largest run of entities, whatever cycle they were added in, and follows numbers that count up.
 
-Plain tests run vector code a lane at a time. So test/vectors.sh runs the join tests again on real instructions, and test/simulation.sh checks the built simulation, with up to a million entities.
+Plain tests run vector code a lane at a time. So test/vectors.sh runs the join tests again on real instructions, and test/simulation.sh checks the built simulation, with up to a million entities. test/churn.sh reuses one number 20 million times, and test/misuse.sh checks what the compiler refuses to do to a world.
 
-A program that imports the package proves a few of its claims again, for its own types. test/importer.sh checks that with the example above.
+A program that imports the package proves a few of its claims again, for its own types. test/importer.sh checks that with the examples above.
