@@ -491,6 +491,7 @@ pub fn join2_passes_failure_on(
   claim if fails { visited.last() == last }
 
   join2(first, second, filter, (entity, _, _) => {
+    // No earlier visit has failed.
     invariant not visited.has(last)
 
     note_visit(edit visited, entity, last)
@@ -510,6 +511,7 @@ pub fn join3_passes_failure_on(
   claim if fails { visited.last() == last }
 
   join3(first, second, third, filter, (entity, _, _, _) => {
+    // No earlier visit has failed.
     invariant not visited.has(last)
 
     note_visit(edit visited, entity, last)

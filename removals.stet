@@ -65,8 +65,10 @@ fn Removals2.apply_to_group<A: Owned, B: Owned>(self, edit group: Group<A, B>) {
   }
 
   for at, entity in @second.requested {
-    // The first column is finished, and the second has lost what was requested so far.
+    // The first column is finished.
     invariant group.first.lacks_just((old group).first, @first.requested)
+
+    // The second has lost what was requested so far.
     invariant group.second.lacks_just((old group).second, @second.requested[..at])
 
     _ = group.remove_second(entity)
