@@ -1,7 +1,7 @@
 # Notes
 
 ## Open questions
-- **Is one wrapper enough for nested joins?** The ticket for worlds wraps each of two nested joins, "if joins need wrapping". Here one `with_destructions` goes around both, and the inner visitor makes its requests to that. A second one inside it doesn't compile, since it could change the columns that the outer join is reading.
+None.
 
 ## Rules that must always hold
 1. An entity's value is the last one that I stored for it, whatever happens to other entities.
@@ -10,9 +10,11 @@
 4. A join visits every entity that has all the required properties and none of the excluded ones, once, with its own values, and visits no other.
 5. A join is driven by its smallest required column.
 6. A removal that I request during a join takes effect after the join, and doesn't change what the join visits.
-7. Once I destroy an entity, its handle is never alive again, however often its number is reused.
+7. Once I destroy an entity, its handle is never alive again, however often its number is reused or its world is emptied. Emptying destroys entities too.
 8. No two living entities share a number, and a destroyed entity leaves no value behind for its number's next owner.
 9. Destroying an entity changes no other entity's life or values, and requesting it doesn't change what the join visits.
+10. After I empty a world, nobody is alive in it, and none of its columns or groups has a value.
+11. An emptied world hands out the same numbers as a new one would, and takes no more memory.
 
 ## Other rules
 - If required columns tie for smallest, the one that's named first drives the join, and a filter's come last.
@@ -21,3 +23,4 @@
 - Requesting a removal twice, or for an entity that the column doesn't have, does nothing more.
 - A column is in one group at most.
 - Destroying an entity reorders each column and group as its `remove` would.
+- Emptying a world starts its numbers again, but not its handles: later ones differ from all the earlier ones, and sort after them.
