@@ -79,6 +79,10 @@ fn Entities.free(edit self, handle: Handle) -> Entity? {
   number
 }
 
+// Ends every life, and starts the numbers again. The serials carry on, or a new entity would get an
+// old one's handle.
+fn Entities.free_all(edit self) { self = Entities { next_serial: @next_serial } }
+
 // The numbers that have been freed and are still free, in the order that they were freed.
 internal spec fn Entities.free_numbers(self) -> [Entity] { @freed }
 

@@ -19,6 +19,27 @@ every record of Columns is Columns {
   }
 }
 
+// What a world needs of its columns to be emptied. It's apart from Columns, so that a type with a
+// remove_values of its own only has to meet it in a program that empties a world.
+pub trait Clearable edits {
+  // Leaves the columns as new ones are, with no values and no memory.
+  remove_all_values(edit self)
+}
+
+pub Column<T: Owned> is Clearable {
+  fn remove_all_values(edit self) { @clear() }
+}
+
+pub Group<A: Owned, B: Owned> is Clearable {
+  fn remove_all_values(edit self) { self = Group.new() }
+}
+
+every record of Clearable is Clearable {
+  fn remove_all_values(edit self) {
+    for part in Self { self[part].remove_all_values() }
+  }
+}
+
 pub type World<C: Columns> { pub columns: C, pub entities: Entities }
 
 // Makes a world with no entities, so its columns should be empty.
@@ -35,4 +56,13 @@ pub fn World.destroy(edit self, handle: Handle) -> ignorable Bool {
   number = @entities.free(handle) else return false
   @columns.remove_values(number)
   true
+}
+
+// Destroys every entity, and returns how many were alive. It empties every column, frees their
+// memory and starts the numbers again from 0. No earlier handle is ever alive again.
+pub fn World.clear<C: Columns + Clearable>(edit self) -> ignorable Size {
+  count = @entities.living.size()
+  @entities.free_all()
+  @columns.remove_all_values()
+  count
 }

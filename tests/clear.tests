@@ -1,0 +1,127 @@
+import columns { Clearable, Column, Columns, Entity, World, join }
+import ./world { Properties, create_numbers, world_of }
+
+fn visit_living(world: World<Properties>) -> List<Entity> {
+  var visited = List<Entity>()
+  join(world.entities.living, (entity, _) => visited.push(entity))
+  visited
+}
+
+fn expect_no_values(properties: Properties) {
+  expect properties.health.is_empty() and properties.frozen.is_empty()
+  expect properties.motion.first.is_empty() and properties.motion.second.is_empty()
+  expect properties.motion.entities().is_empty()
+}
+
+test "an emptied world has no entities or values, and its numbers start again" {
+  var (world, handles) = world_of(5)
+  for number in visit_living(world) {
+    world.columns.health.insert(number, 1)
+    world.columns.frozen.insert(number, ())
+    world.columns.motion.insert(number, 2, 3)
+  }
+
+  expect world.destroy(handles[1]) and world.destroy(handles[3])
+  expect world.clear() == 3
+  expect not handles.any(handle => world.entities.is_alive(handle))
+  expect_no_values(world.columns)
+  var visits = 0
+  world.columns.motion.join((_, _, _) => visits += 1)
+  expect visits == 0 and visit_living(world).is_empty()
+
+  created = List.filled_by(4, _ => world.entities.create())
+  expect created.map(((number, _)) => number) == [0, 1, 2, 3]
+  expect_no_values(world.columns)
+  expect visit_living(world) == [0, 1, 2, 3]
+  expect world.destroy(created[2].1) and world.destroy(created[0].1)
+  expect create_numbers(edit world, 3) == [0, 2, 4]
+}
+
+test "emptying is harmless when nobody is alive" {
+  var (world, _) = world_of(0)
+  expect world.clear() == 0
+  expect create_numbers(edit world, 1) == [0]
+  expect world.clear() == 1
+  expect world.clear() == 0
+}
+
+test "emptying takes values that were stored by mistake, and leaves a group bound" {
+  var (world, _) = world_of(3)
+  for number in visit_living(world) { world.columns.motion.insert(number, 1, 1) }
+  world.columns.health.insert(4_000_000_000, 9)
+  expect world.clear() == 3
+  expect world.columns.health.is_empty() and not world.columns.health.has(4_000_000_000)
+
+  expect create_numbers(edit world, 2) == [0, 1]
+  edit motion = world.columns.motion
+  motion.insert_first(0, 10)
+  motion.insert_first(1, 20)
+  motion.insert_second(1, 2)
+  var visits = 0
+  motion.update((_, edit position, speed, _) => {
+    position += speed
+    visits += 1
+  })
+
+  expect visits == 1 and motion.get_first(0) == 10 and motion.get_first(1) == 22
+}
+
+test "values that were stored by mistake go even if nobody is alive" {
+  var (world, _) = world_of(0)
+  world.columns.frozen.insert(0, ())
+  world.columns.motion.insert(4_294_967_295, 1, 1)
+  world.columns.motion.insert_second(7, 1)
+  expect world.clear() == 0
+  expect_no_values(world.columns)
+}
+
+test "emptying a world leaves its copy alone" {
+  var (world, handles) = world_of(3)
+  for number in visit_living(world) { world.columns.health.insert(number, 5 + number) }
+  var other = copy world
+  world.clear()
+  expect other.entities.living.values() == handles
+  expect other.columns.health.entities() == [0, 1, 2] and other.columns.health.values() == [5, 6, 7]
+  expect create_numbers(edit other, 1) == [3] and create_numbers(edit world, 1) == [0]
+}
+
+test "a handle from before the emptying can't touch its number's next owner" {
+  var (world, handles) = world_of(2)
+  world.destroy(handles[0])
+  world.clear()
+  heirs = List.filled_by(2, _ => world.entities.create().1)
+  for handle in handles {
+    expect world.entities.number_of(handle) is none and heirs.all(heir => handle < heir)
+    expect not world.destroy(handle)
+    world.with_destructions((_, _, edit destructions) => destructions.request(handle))
+  }
+
+  expect world.entities.living.values() == heirs
+}
+
+type Names { names: Column<Text> = Column.new() }
+
+Names is Columns, Clearable { may edit }
+
+test "emptying reaches the columns in nested records, tuples and private fields" {
+  var world = World.new((Names {}, Properties {}))
+  (number, _) = world.entities.create()
+  world.columns.0.names.insert(number, "toad")
+  world.columns.1.motion.insert_second(number, 2)
+  expect world.clear() == 1
+  expect world.columns.0.names.is_empty()
+  expect_no_values(world.columns.1)
+}
+
+type Scores { scores: Map<Entity, Int> = Map() }
+
+Scores is Columns {
+  fn remove_values(edit self, entity: Entity) { _ = @scores.swap_remove(entity) }
+}
+
+test "a world that's never emptied doesn't need Clearable columns" {
+  var world = World.new(Scores {})
+  (number, handle) = world.entities.create()
+  world.columns.scores[number] = 1
+  expect world.destroy(handle) and world.columns.scores.is_empty()
+}
