@@ -1,5 +1,5 @@
 // Creates and destroys entities at random beside the plain version, directly and from all eight
-// joins, and compares every answer and every order.
+// joins, empties the world between levels, and compares every answer and every order.
 import columns {
   Column, Destructions, Entities, Entity, Group, Handle, World, join, join2, join3, update, update2,
   update3,
@@ -149,27 +149,43 @@ fn Shadow.expect_agrees(self, world: World<Properties>) {
   expect world.columns.group.entities() == @plain.group.front()
 }
 
-test "a world gives the plain version's answers, in its order" (seed: u32) {
-  var world = World.new(Properties {}), shadow = Shadow { rng: random.new(seed) }
-  births = [1, 5, 30][shadow.rng.below(3)]
+fn Shadow.play_level(edit self, edit world: World<Properties>) {
+  births = [1, 5, 30][@rng.below(3)]
   for _ in 0..8 {
     for _ in 0..births {
-      number = shadow.create(edit world.entities)
-      shadow.give_values(edit world.columns, number)
-      if shadow.rng.chance(0.2) {
-        id = shadow.rng.below(shadow.handles.size)
-        expect world.destroy(shadow.handles[id]) == shadow.plain.destroy(id)
+      number = @create(edit world.entities)
+      @give_values(edit world.columns, number)
+      if @rng.chance(0.2) {
+        id = @rng.below(@handles.size)
+        expect world.destroy(@handles[id]) == @plain.destroy(id)
       }
     }
 
-    (joined, edits) = (Joined.all[shadow.rng.below(4)], shadow.rng.chance(0.5))
-    shadow.run_join(edit world, joined, edits)
-    shadow.expect_agrees(world)
+    (joined, edits) = (Joined.all[@rng.below(4)], @rng.chance(0.5))
+    @run_join(edit world, joined, edits)
+    @expect_agrees(world)
 
     // A copy carries on, whatever becomes of the original.
-    if shadow.rng.chance(0.2) {
+    if @rng.chance(0.2) {
       var original = replace(edit world, copy world)
-      for handle in shadow.handles { original.destroy(handle) }
+      for handle in @handles { original.destroy(handle) }
+      original.clear()
     }
+  }
+}
+
+test "a world gives the plain version's answers, in its order" (seed: u32) {
+  var world = World.new(Properties {}), shadow = Shadow { rng: random.new(seed) }
+  for _ in 0..2 {
+    shadow.play_level(edit world)
+
+    // Values are stored by mistake under free numbers, and under one that's far away.
+    for number in Set.of(shadow.plain.freed + [4_000_000_000]) {
+      if not shadow.plain.living.has(number) { shadow.give_values(edit world.columns, number) }
+    }
+
+    expect world.clear() == shadow.plain.clear()
+    shadow.expect_agrees(world)
+    expect shadow.handles.is_sorted()
   }
 }

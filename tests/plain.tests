@@ -79,7 +79,9 @@ pub data PlainWorld {
   group: PlainGroup = PlainGroup.bind([PlainColumn {}, PlainColumn {}]),
   // The number that each creation got.
   numbers: List<Entity> = [],
-  // The number that each destruction freed.
+  // The numbers that have been used since the world was new or emptied.
+  used: List<Entity> = [],
+  // The number that each destruction since then freed.
   freed: List<Entity> = [],
   // Its values are ids.
   living: PlainColumn = PlainColumn {},
@@ -87,10 +89,11 @@ pub data PlainWorld {
 
 pub fn PlainWorld.create(edit self) -> Entity {
   var unused: Entity = 0
-  while @numbers.has(unused) { unused += 1 }
+  while @used.has(unused) { unused += 1 }
   number = @freed.last_where(freed => not @living.has(freed)) else unused
   @living.insert(number, @numbers.size)
   @numbers.push(number)
+  @used.push(number)
   number
 }
 
@@ -105,4 +108,17 @@ pub fn PlainWorld.destroy(edit self, id: Size) -> ignorable Bool {
   @living.remove(number)
   @freed.push(number)
   true
+}
+
+pub fn PlainWorld.clear(edit self) -> Int {
+  var count = 0
+  for id in 0..@numbers.size {
+    if @destroy(id) { count += 1 }
+  }
+
+  // Whatever is left was stored by mistake.
+  for edit column in @columns { column = PlainColumn {} }
+  @group = PlainGroup.bind([PlainColumn {}, PlainColumn {}])
+  (@used, @freed) = ([], [])
+  count
 }
