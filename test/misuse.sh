@@ -34,12 +34,19 @@ refuses edit-overlap 'columns.join(world.columns, (_, _) => world.with_destructi
 refuses edit-overlap 'world.with_destructions((_, _, _) => _ = world.destroy(handle))'
 refuses edit-overlap 'world.with_destructions((_, _, _) => world.with_destructions((_, _, _) => {}))'
 
+# Nor is the world emptied there, and a visitor has no way to ask for that.
+refuses edit-overlap 'columns.join(world.columns, (_, _) => _ = world.clear())'
+refuses edit-overlap 'columns.update(edit world.columns, (_, _, _) => _ = world.clear())'
+refuses edit-overlap 'columns.join(world.entities.living, (_, _) => _ = world.clear())'
+refuses edit-overlap 'world.with_destructions((_, _, _) => _ = world.clear())'
+refuses not-public 'world.with_destructions((_, edit entities, _) => entities.free_all())'
+
 # Nothing is created under a join that uses the living.
 refuses edit-overlap 'columns.join(world.entities.living, (_, _) => _ = world.entities.create())'
 refuses edit-overlap \
   'columns.join(world.columns, columns.having(world.entities.living), (_, _) => _ = world.entities.create())'
 
-# Only creating and destroying changes the living.
+# Only creating, destroying and emptying changes the living.
 refuses private-field '_ = world.entities.living.remove(0)'
 refuses private-field 'world.entities.living.values()[0] = handle'
 refuses private-field 'columns.update(edit world.entities.living, (_, _, _) => {})'
