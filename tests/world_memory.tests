@@ -39,3 +39,16 @@ test "repeating a request takes no memory" {
     expect allocated == 0
   })
 }
+
+// A world that had kept any memory would use it again, and so ask for less.
+test "an emptied world has no memory left over, and needs just what a new one does" {
+  count: Entity = each(1, 100, 2000)
+  var (world, _) = world_of(0)
+  world.columns.health.insert(4_000_000_000, 9)
+  live_and_die(edit world, count)
+  expect sim.bytes_allocated(() => _ = world.clear()) == 0
+
+  var (new_world, _) = world_of(0)
+  needed = sim.bytes_allocated(() => live_and_die(edit new_world, count))
+  expect needed > 0 and sim.bytes_allocated(() => live_and_die(edit world, count)) == needed
+}
