@@ -675,3 +675,52 @@ pub fn requested_destructions_follow(
     if should_fail { fail Stop {} }
   })
 }
+
+// This is for any world, even one with values under numbers that aren't alive.
+pub fn emptying_leaves_nothing(edit world: World<Properties>) -> Size {
+  claim result == (old world).entities.living.size()
+  claim every handle: Handle { not world.entities.is_alive(handle) }
+  claim every number: Entity { world.columns.lacks(number) }
+  claim world.entities.living.is_empty() and world.columns.motion.entities().is_empty()
+
+  world.clear()
+}
+
+// The numbers start again, but no handle from before can come to mean a number's next owner.
+pub fn emptying_ends_lives_for_good(edit world: World<Properties>, handle: Handle) {
+  proved require world.entities.is_alive(handle) or world.entities.has_destroyed(handle)
+  claim world.entities.has_destroyed(handle)
+
+  _ = world.clear()
+}
+
+pub type Step = create | destroy(Entity)
+
+// An emptied world and a new one go through the same steps, and each creation gets the same number.
+pub fn an_emptied_world_numbers_as_a_new_one(
+  edit world: World<Properties>,
+  take columns: Properties,
+  steps: [Step],
+) {
+  claim succeeds
+
+  _ = world.clear()
+  var new_world = World.new(columns)
+  for step in steps {
+    invariant use_the_same_numbers(world.entities, new_world.entities)
+
+    if take_step(edit world, step) != take_step(edit new_world, step) { fail Wrong {} }
+  }
+}
+
+// Returns the number that a creation got.
+fn take_step(edit world: World<Properties>, step: Step) -> Entity? {
+  :destroy(number) = step else return world.entities.create().0
+  if world.entities.handle_of(number) is some(handle) { world.destroy(handle) }
+  none
+}
+
+spec fn use_the_same_numbers(a: Entities, b: Entities) -> Bool {
+  a.free_numbers() == b.free_numbers()
+    and every number: Entity { a.living.has(number) == b.living.has(number) }
+}
