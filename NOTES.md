@@ -24,3 +24,4 @@ None.
 - A column is in one group at most.
 - Destroying an entity reorders each column and group as its `remove` would.
 - Emptying a world starts its numbers again, but not its handles: later ones differ from all the earlier ones, and sort after them.
+- A type with a line of its own for `Columns` needs one for `Clearable` too, but only in a program that empties its world.

@@ -1,5 +1,5 @@
 # columns
-Typed columns of optional data, keyed by entity number, for simulations in which each object has its own mix of properties. A column is a packed array with an index from entity to place (a sparse set). Joins visit the entities that have some properties and lack others, and a group keeps two columns' shared entities side by side. A world creates entities, and destroys them in all its columns at once.
+Typed columns of optional data, keyed by entity number, for simulations in which each object has its own mix of properties. A column is a packed array with an index from entity to place (a sparse set). Joins visit the entities that have some properties and lack others, and a group keeps two columns' shared entities side by side. A world creates entities, destroys them in all its columns at once, and can be emptied for the next level.
 
 Add it to a program with `stet add PATH_TO_THIS_FOLDER sim/columns`.
 
@@ -113,10 +113,13 @@ fn main() {
   join(world.entities.living, without(world.columns.health), (entity, _) => {
     Console.print("{entity} has no health")  // 1 has no health, 0 has no health
   })
+
+  // The next level starts from an empty world.
+  Console.print("{world.clear()} were left")  // 2 were left
 }
 ```
 
-You list a world's columns and groups once, as the fields of a `data` record, which may also hold other such records and tuples. A record with private fields needs the line `Properties is Columns { may edit }`.
+You list a world's columns and groups once, as the fields of a `data` record, which may also hold other such records and tuples. A record with private fields needs the line `Properties is Columns, Clearable { may edit }`, though it can leave out `Clearable` if you never empty the world.
 
 | `World<C>` | What it does |
 |-|-|
@@ -127,13 +130,16 @@ You list a world's columns and groups once, as the fields of a `data` record, wh
 | `entities.handle_of(number)` | The handle of the living entity with that number, or none. |
 | `entities.living` | A column of each living entity's handle, which you can't change. Count it with `size()`, or use it in any reading join or any filter. |
 | `destroy(handle)` | Removes the entity's values from every column and group, frees its number and returns true. For a dead handle it just returns false. |
+| `clear()` | Empties the world, and returns how many entities were alive. |
 | `with_destructions((edit columns, edit entities, edit destructions) => …)` | Wraps a join whose visitor calls `destructions.request(handle)`. |
 
-Handles can be compared, used as keys and stored in columns, and they sort in the order that they were created. A copy of a world is independent, starts with the same handles alive, and would hand out the same numbers. Creating, destroying and checking take constant time (amortized) for a given set of columns, and memory follows the most entities that were alive at once.
+Handles can be compared, used as keys and stored in columns, and they sort in the order that they were created. A copy of a world is independent, starts with the same handles alive, and would hand out the same numbers. Creating, destroying and checking take constant time (amortized) for a given set of columns, and memory follows the most entities that were alive at once since the world was new or emptied.
+
+**Between levels.** `clear()` destroys every entity and empties every column and group, even of values that were stored under numbers that weren't alive. Groups stay bound, numbers start again from 0, and handles from before stay dead. It frees all the world's memory, though Stet's allocator may keep some for the rest of your program. Emptying a million entities with four small properties takes under 5 ms.
 
 **During a join.** Wrap each outermost join in a `with_destructions` of its own. Joins that are nested in it are covered too, and use the same `destructions`. A requested entity stays alive, keeps its number and values, and is still visited, until the closure ends, even by a failure. The destructions then follow the join's own removals, in the order first requested. Repeated requests, and those for dead handles, do nothing.
 
-Any visitor can ask `entities` about handles. It can also create entities, which are alive at once and stay so if the join fails. The compiler refuses that in a join that uses the living. It also refuses `destroy` or `with_destructions` inside a wrapper, or in a join of the world's columns.
+Any visitor can ask `entities` about handles. It can also create entities, which are alive at once and stay so if the join fails. The compiler refuses that in a join that uses the living. It also refuses `destroy`, `clear` or `with_destructions` inside a wrapper, or in a join of the world's columns. A visitor can't request a `clear`.
 
 **Two limits**
 - A handle only means something in its own world, and in copies of it that are made after the handle.
@@ -184,12 +190,14 @@ Everything here is proved for calls that return or fail. Nothing proves that a c
 
 Those proofs go down through the filters, the masks and the block lookups, for both widths of slot and for entities outside the index's range. They leave a gap at the line in each join that hands a match to your visitor. It's only tested that this line calls it once for each match, that one visit's requests are still there at the next, and that the failure is the visitor's own.
 
-**Worlds.** What's said of `destroy` and `with_destructions` is proved for a world of two columns and a group.
-- A destroyed entity's handle is never alive again, whatever is created or destroyed later.
+**Worlds.** What's said of `destroy`, `clear` and `with_destructions` is proved for a world of two columns and a group.
+- A destroyed entity's handle is never alive again, whatever is created, destroyed or emptied later.
 - No two living entities share a number, and `living`, `handle_of`, `number_of` and `is_alive` agree.
 - Creating takes the most recently freed number, or the lowest that isn't alive if none is free, and changes no other entity's life.
 - `destroy` removes all the entity's values, and changes no other entity's life or values. With a dead handle it changes nothing. So if you only store values for the living, a new entity has none.
 - `with_destructions` ends the lives of just the requested entities, whether its closure ends or fails, and fails just when that has. That's proved of a closure that makes any number of requests and does nothing else. That it does so in order, and takes just their values with them, is only tested.
+- `clear` returns how many were alive, and leaves nobody alive and no value in any column or group. Every earlier handle is dead for good.
+- An emptied world hands out the same numbers as a new one, through any series of creations and direct destructions. That it gives its memory back is only tested.
 
 **Time**
 - A join only walks an excluded column if that's smaller than its driver.
@@ -201,10 +209,10 @@ That rebuilds cost each insert constant time is only tested, by counting the ent
 **Only tested,** mostly against Maps and a plain version that also fixes every order
 - All eight joins from end to end, with visitors that edit, remove and fail, on drivers from a few entities to over 65,535.
 - Where an insert or a removal leaves a column's entities, and the order of the living.
-- Creating entities and requesting destructions from all eight joins, nested joins, and copies of a world.
+- Creating entities and requesting destructions from all eight joins, nested joins, and copies of a world, with an emptying between levels.
 - That a world allocates nothing more while the same number of entities come and go.
 - That the index's range covers the largest run of entities, whatever cycle they were added in, and follows numbers that count up.
 
-Plain tests run vector code a lane at a time. So test/vectors.sh runs the join tests again on real instructions, and test/simulation.sh checks the built simulation, with up to a million entities. test/churn.sh reuses one number 20 million times, and test/misuse.sh checks what the compiler refuses to do to a world.
+Plain tests run vector code a lane at a time. So test/vectors.sh runs the join tests again on real instructions, and test/simulation.sh checks the built simulation, with up to a million entities. test/churn.sh reuses one number 20 million times, test/levels.sh empties worlds of a million entities under a limit on memory, and test/misuse.sh checks what the compiler refuses to do to a world.
 
 A program that imports the package proves a few of its claims again, for its own types. test/importer.sh checks that with the examples above.

@@ -19,4 +19,4 @@ expect_example() {
 }
 
 expect_example 1 '1 is at 10\n3 is at 40'
-expect_example 2 'the rock is 0\nthe hare is dead\n1 has no health\n0 has no health'
+expect_example 2 'the rock is 0\nthe hare is dead\n1 has no health\n0 has no health\n2 were left'
