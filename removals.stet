@@ -59,6 +59,8 @@ fn Removals2.apply_to_group<A: Owned, B: Owned>(self, edit group: Group<A, B>) {
 
   for at, entity in @first.requested {
     invariant group.first.lacks_just((old group).first, @first.requested[..at])
+
+    // Breaking a pair reorders the second column, but leaves its values alone.
     invariant group.second.agrees_with((old group).second)
 
     _ = group.remove_first(entity)
