@@ -182,32 +182,33 @@ Everything here is proved for calls that return or fail. Nothing proves that a c
 
 **Joins,** all eight of them, with any filter
 - A visitor is only given matches, each with its own values. For an update that's proved of a visitor that requests removals, but edits nothing.
-- Each join makes one walk of its own columns. The walk reaches every match exactly once, and stops at the first failure.
+- A join reaches every match exactly once, unless a failure stops it.
 - It goes in the order of the smallest required column, and a tie goes to the one that's named first. A group's front section counts as a column.
 - A join fails just when its visitor has, and doesn't call it again after that.
-- Requesting a removal doesn't change the walk. Once it has ended or failed, each column loses just the entities that were requested for it.
+- Requesting a removal doesn't change what a join reaches. Once the join has ended or failed, each column loses just the entities that were requested for it.
 - An edit changes the visited entity's own values, and no others, and it stays whether the update ends or fails. That's proved of a visitor that edits every entity, and of one that edits one entity, requests removals and fails.
 
-Those proofs go down through the filters, the masks and the block lookups, for both widths of slot and for entities outside the index's range. They leave a gap at the line in each join that hands a match to your visitor. It's only tested that this line calls it once for each match, that one visit's requests are still there at the next, and that the failure is the visitor's own.
+Those proofs hold for columns of any size, with any entity numbers. They leave a gap at the line in each join that hands a match to your visitor. It's only tested that this line calls it once for each match, that one visit's requests are still there at the next, and that the failure is the visitor's own.
 
-**Worlds.** What's said of `destroy`, `clear` and `with_destructions` is proved for a world of two columns and a group.
-- A destroyed entity's handle is never alive again, whatever is created, destroyed or emptied later.
+**Worlds.** What's said of `destroy`, `clear` and `with_destructions` is proved for a world of two columns and a group. Other worlds, such as those with nested records or tuples, are only tested. No proof covers assigning to a world or to its `entities`, as when you restore a copy, and that can bring a dead handle back to life.
+- A destroyed entity's handle is never alive again, whatever `create`, `destroy` and `clear` do later.
 - No two living entities share a number, and `living`, `handle_of`, `number_of` and `is_alive` agree.
 - Creating takes the most recently freed number, or the lowest that isn't alive if none is free, and changes no other entity's life.
-- `destroy` removes all the entity's values, and changes no other entity's life or values. With a dead handle it changes nothing. So if you only store values for the living, a new entity has none.
-- `with_destructions` ends the lives of just the requested entities, whether its closure ends or fails, and fails just when that has. That's proved of a closure that makes any number of requests and does nothing else. That it does so in order, and takes just their values with them, is only tested.
+- `destroy` removes all the entity's values, and changes no other entity's life or values. With a dead handle it changes nothing.
+- If you only store values for the living, a new entity has none, even if `destroy` or `clear` freed its number.
+- `with_destructions` ends the lives of just the requested entities, whether its closure ends or fails, and fails just when that has. That's proved of a closure that makes any number of requests and does nothing else. The rest is only tested: that the destructions wait for the closure to end, go in order and remove just those entities' values, and that dead handles stay dead afterward.
 - `clear` returns how many were alive, and leaves nobody alive and no value in any column or group. Every earlier handle is dead for good.
 - An emptied world hands out the same numbers as a new one, through any series of creations and direct destructions. That it gives its memory back is only tested.
 
 **Time**
-- A join only walks an excluded column if that's smaller than its driver.
+- A join only walks an excluded column if that's smaller than its smallest required column.
 - An insert only rebuilds the index when its slots have to widen, or after at least n / 8 inserts since it was rebuilt with n values.
 - An insert never grows the index past 1,344 slots for each value, and 65 more.
 
-That rebuilds cost each insert constant time is only tested, by counting the entities and slots that they go through. No test or proof measures the time of a lookup, a removal or a join.
+It's only tested that an insert takes constant time on average, by counting the work that rebuilds do. No test or proof measures the time of a lookup, a removal or a join.
 
 **Only tested,** mostly against Maps and a plain version that also fixes every order
-- All eight joins from end to end, with visitors that edit, remove and fail, on drivers from a few entities to over 65,535.
+- All eight joins from end to end, with visitors that edit, remove and fail, on columns from a few entities to over 65,535.
 - Where an insert or a removal leaves a column's entities, and the order of the living.
 - Creating entities and requesting destructions from all eight joins, nested joins, and copies of a world, with an emptying between levels.
 - That a world allocates nothing more while the same number of entities come and go.
