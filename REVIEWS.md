@@ -11,7 +11,7 @@ All of it was done from programs that import the package.
 - **Misuse.** The compiler refused `clear` from a group's join, update or `edit_columns`, through a helper or a getter, and under a filter on one of the world's columns. It also refused changes to a stored filter's column.
 
 ### For the owner to decide
-I saw each of these. Each follows from a limit in README.md or from how Stet copies values, but could hurt a user.
+I saw each of these. An owner could fairly accept them, but they could hurt a user.
 1. **A short name for a column gets past the refusal.** After `health = world.columns.health`, a visitor of `join(health, …)` may call `world.destroy` or `world.clear`, with no error or warning, as the join then walks a copy. With entities 0 to 3, a visitor that destroyed 3 was still given 3. It stored 99 under each number that it was given, and the next entity to be created had that 99. `edit health = …` is refused. Does the ticket's case 7 mean to cover this?
 2. **Replacing a world revives handles.** Copy a world as `saved`, create and destroy an entity, then do `world = saved` and create another: the destroyed handle is alive again. The same happens if a level is restarted by `world = World.new(…)` and not by `clear`. Likewise, one world's first handle destroys another world's first entity. README.md's first limit covers these, but a game that loads a checkpoint could meet them.
 3. **A world's entities can be replaced without its columns.** `world.entities = World.new(…).entities` compiles, as does assigning to `entities` inside `with_destructions`. Every value stays, for the next entities to inherit, and old handles come back to life.
