@@ -51,5 +51,13 @@ refuses private-field '_ = world.entities.living.remove(0)'
 refuses private-field 'world.entities.living.values()[0] = handle'
 refuses private-field 'columns.update(edit world.entities.living, (_, _, _) => {})'
 
+# A world's entities aren't put back from a saved record or a new world's, in a wrapper or outside.
+saved='saved = world.entities; _ = world.destroy(handle)'
+new='columns.World.new(columns.Column<Int>.new())'
+refuses private-field "$saved; world.entities = saved"
+refuses private-field "world.entities = $new.entities"
+refuses type-mismatch "$saved; world.with_destructions((_, edit entities, _) => entities = saved)"
+refuses type-mismatch "world.with_destructions((_, edit entities, _) => entities = $new.entities)"
+
 # There's no way to make a request that's never carried out.
 refuses private-field '_ = columns.Destructions {}'
