@@ -41,6 +41,8 @@ every record of Clearable is Clearable {
 }
 
 pub type World<C: Columns> { pub columns: C, pub entities: Entities }
+  // A program that called with_destructions would have to prove this of its own closure.
+  claim every method except [with_destructions] { @entities.remembers_deaths_of(old @entities) }
 
 // Makes a world with no entities, so its columns should be empty.
 pub fn World.new(take columns: C) -> World<C> {

@@ -59,5 +59,16 @@ refuses private-field "world.entities = $new.entities"
 refuses type-mismatch "$saved; world.with_destructions((_, edit entities, _) => entities = saved)"
 refuses type-mismatch "world.with_destructions((_, edit entities, _) => entities = $new.entities)"
 
+# Nor do they get into a world in any other way, or come from another wrapper or from a lent copy.
+other='var other = copy world'
+refuses private-field "$other; swap(edit world.entities, edit other.entities)"
+refuses private-field "$saved; world = columns.World { ..world, entities: saved }"
+refuses private-field "$saved; world = columns.World { columns: world.columns, entities: saved }"
+refuses unmet-trait 'world.with_destructions((_, edit entities, _) => entities = copy entities)'
+refuses borrow-escapes "$other
+  world.with_destructions((_, edit ours, _) => {
+    other.with_destructions((_, edit theirs, _) => swap(edit ours, edit theirs))
+  })"
+
 # There's no way to make a request that's never carried out.
 refuses private-field '_ = columns.Destructions {}'
