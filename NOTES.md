@@ -10,7 +10,7 @@ None.
 4. A join visits every entity that has all the required properties and none of the excluded ones, once, with its own values, and visits no other.
 5. A join is driven by its smallest required column.
 6. A removal that I request during a join takes effect after the join, and doesn't change what the join visits.
-7. Once I destroy an entity, its handle is never alive again, however often its number is reused or its world is emptied. Emptying destroys entities too.
+7. Once I destroy an entity, its handle is never alive again, however often its number is reused or its world is emptied. Emptying destroys entities too. The one exception is when I replace the whole world.
 8. No two living entities share a number, and a destroyed entity leaves no value behind for its number's next owner.
 9. Destroying an entity changes no other entity's life or values, and requesting it doesn't change what the join visits.
 10. After I empty a world, nobody is alive in it, and none of its columns or groups has a value.

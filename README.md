@@ -89,10 +89,10 @@ data Properties {
 
 fn main() {
   var world = World.new(Properties {})
-  (hare, hare_handle) = world.entities.create()
+  (hare, hare_handle) = world.create()
   world.columns.health.insert(hare, 1)
   world.columns.motion.insert(hare, 0, 5)
-  (fox, _) = world.entities.create()
+  (fox, _) = world.create()
   world.columns.targets.insert(fox, hare_handle)
 
   // Each hunter bites its target, if that's still alive.
@@ -106,7 +106,7 @@ fn main() {
   })
 
   // The rock gets the hare's number, but not its values or its handle.
-  (rock, _) = world.entities.create()
+  (rock, _) = world.create()
   Console.print("the rock is {rock}")  // the rock is 0
   if not world.entities.is_alive(hare_handle) { Console.print("the hare is dead") }
 
@@ -125,10 +125,11 @@ You list a world's columns and groups once, as the fields of a `data` record, wh
 |-|-|
 | `World.new(columns)` | Makes a world from empty columns. |
 | `columns` | Your record, to read, change and join as usual. |
-| `entities.create()` | Returns a number and a handle. It takes the most recently freed number that's still free, or else the lowest never used, starting at 0. |
+| `create()` | Returns a number and a handle. It takes the most recently freed number that's still free, or else the lowest never used, starting at 0. |
 | `entities.is_alive(handle)`, `entities.number_of(handle)` | Says whether an entity is alive, and gives its number only while it is. |
 | `entities.handle_of(number)` | The handle of the living entity with that number, or none. |
 | `entities.living` | A column of each living entity's handle, which you can't change. Count it with `size()`, or use it in any reading join or any filter. |
+| `entities.snapshot()` | A copy of the entities as they are now, to ask about handles later. |
 | `destroy(handle)` | Removes the entity's values from every column and group, frees its number and returns true. For a dead handle it just returns false. |
 | `clear()` | Empties the world, and returns how many entities were alive. |
 | `with_destructions((edit columns, edit entities, edit destructions) => …)` | Wraps a join whose visitor calls `destructions.request(handle)`. |
@@ -139,9 +140,13 @@ Handles can be compared, used as keys and stored in columns, and they sort in th
 
 **During a join.** Wrap each outermost join in a `with_destructions` of its own. Joins that are nested in it are covered too, and use the same `destructions`. A requested entity stays alive, keeps its number and values, and is still visited, until the closure ends, even by a failure. The destructions then follow the join's own removals, in the order first requested. Repeated requests, and those for dead handles, do nothing.
 
-Any visitor can ask `entities` about handles. It can also create entities, which are alive at once and stay so if the join fails. The compiler refuses that in a join that uses the living. It also refuses `destroy`, `clear` or `with_destructions` inside a wrapper, or in a join of the world's columns. A visitor can't request a `clear`.
+Any visitor can ask `entities` about handles. In a wrapper it can also call `entities.create()`, and the new entity is alive at once, and stays so if the join fails. The compiler refuses that in a join that uses the living. It also refuses the world's own `create`, `destroy`, `clear` or `with_destructions` inside a wrapper, or in a join of the world's columns. A visitor can't request a `clear`.
 
-**Two limits**
+The compiler refuses to replace a world's `entities`, inside a wrapper or outside, or to build a world around them. For that, a wrapper's have a type of their own, which can't be copied except by `snapshot()`. So a helper that creates takes `edit entities: LentEntities`, and one that asks about either kind is written `fn is_near<L>(entities: Entities<L>, …)`. A helper that creates in two wrappers' worlds also needs the line `from constants`.
+
+**Limits**
+- You can replace a whole world, as when a game loads a checkpoint. The result knows only the deaths and handles of the world that you put in. So an entity that was destroyed after the checkpoint is alive again, and a handle that was made after it can come to mean another entity. Restart a level with `clear()`, and not with a new world.
+- You can also replace a world's `columns`, and nothing checks that the new ones belong with its entities. Giving a saved world today's columns, and putting that world in, revives its handles with other entities' values.
 - A handle only means something in its own world, and in copies of it that are made after the handle.
 - Storing a value under a number that isn't alive is your mistake, and it isn't caught. The number's next owner would get that value.
 
@@ -190,13 +195,13 @@ Everything here is proved for calls that return or fail. Nothing proves that a c
 
 Those proofs hold for columns of any size, with any entity numbers. They leave a gap at the line in each join that hands a match to your visitor. It's only tested that this line calls it once for each match, that one visit's requests are still there at the next, and that the failure is the visitor's own.
 
-**Worlds.** What's said of `destroy`, `clear` and `with_destructions` is proved for a world of two columns and a group. Other worlds, such as those with nested records or tuples, are only tested. No proof covers assigning to a world or to its `entities`, as when you restore a copy, and that can bring a dead handle back to life.
+**Worlds.** What's said of `destroy`, `clear` and `with_destructions` is proved for a world of two columns and a group. Other worlds, such as those with nested records or tuples, are only tested. No proof covers replacing a whole world or its `columns`.
 - A destroyed entity's handle is never alive again, whatever `create`, `destroy` and `clear` do later.
 - No two living entities share a number, and `living`, `handle_of`, `number_of` and `is_alive` agree.
 - Creating takes the most recently freed number, or the lowest that isn't alive if none is free, and changes no other entity's life.
 - `destroy` removes all the entity's values, and changes no other entity's life or values. With a dead handle it changes nothing.
 - If you only store values for the living, a new entity has none, even if `destroy` or `clear` freed its number.
-- `with_destructions` ends the lives of just the requested entities, whether its closure ends or fails, and fails just when that has. That's proved of a closure that makes any number of requests and does nothing else. The rest is only tested: that the destructions wait for the closure to end, go in order and remove just those entities' values, and that dead handles stay dead afterward.
+- `with_destructions` ends the lives of just the requested entities, whether its closure ends or fails, and fails just when that has. That's proved of a closure that makes any number of requests and does nothing else. That dead handles stay dead is proved of a closure that creates one entity and makes one request. The rest is only tested: that the destructions wait for the closure to end, go in order and remove just those entities' values.
 - `clear` returns how many were alive, and leaves nobody alive and no value in any column or group. Every earlier handle is dead for good.
 - An emptied world hands out the same numbers as a new one, through any series of creations and direct destructions. That it gives its memory back is only tested.
 

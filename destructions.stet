@@ -19,15 +19,29 @@ pub fn Destructions.request(edit self, handle: Handle) {
   _ = @requested.add(handle)
 }
 
+// The entities as with_destructions lends them. Its closure can't bring back the dead by assigning
+// to these, because it has no way to get other entities of this type.
+pub type LentEntities = Entities<Loan>
+
+// This is unique, so lent entities can't be copied. It borrows from one call of with_destructions,
+// so they can't be swapped with another call's.
+pub unique type Loan { lender: read Lender }
+
+// A borrow of a type that isn't unique, and owns no memory, would be just a copy.
+unique type Lender {}
+
 // Runs a join whose visitor may request destructions, as may those of any joins nested in it. They
 // take effect when it ends, even by a failure. The closure is lent the world's parts, and not the
 // world, so that it can't destroy anything sooner.
 pub fn World.with_destructions<C: Columns, E>(
   edit self,
-  run_join: fn(edit C, edit Entities, edit Destructions) fails E,
+  run_join: fn(edit C, edit LentEntities, edit Destructions) fails E,
 ) fails E {
   var destructions = Destructions {}
-  failure = failure_of(() => run_join(edit @columns, edit @entities, edit destructions))
+  lender = Lender {}
+  var lent = replace(edit @entities, Entities { loan: () }).with_loan(Loan { lender })
+  failure = failure_of(() => run_join(edit @columns, edit lent, edit destructions))
+  @entities = lent.with_loan(())
   destructions.apply(edit self)
   if take failure is some(e) { fail e }
 }

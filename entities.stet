@@ -9,13 +9,14 @@ pub type Handle { serial: Int, number: Entity }
 Handle is Ordered
 
 // A world's entities. They're apart from its columns, so that a visitor can use them while its join
-// has the columns.
-pub type Entities {
+// has the columns. They hold a Loan while with_destructions lends them.
+pub type Entities<L = ()> {
   // Each living entity's handle, to use in reading joins and in filters.
   pub readonly living: Column<Handle> = Column.new(),
   // The most recently freed number is last.
   freed: List<Entity> = [],
   next_serial: Int = 0,
+  loan: L,
 }
   claim every number: Entity {
     if @living.get(number) is some(handle) {
@@ -62,6 +63,11 @@ pub fn Entities.number_of(self, handle: Handle) -> Entity? {
 // Returns the handle of the living entity that has a number, if there is one.
 pub fn Entities.handle_of(self, number: Entity) -> Handle? { @living.get(number) }
 
+// Returns a copy to ask about handles later. Unlike `copy`, it also works on lent entities.
+pub fn Entities.snapshot(self) -> Entities {
+  Entities { living: @living, freed: @freed, next_serial: @next_serial, loan: () }
+}
+
 // Ends an entity's life and returns the number that this frees, or none if it was dead already.
 // It's private, since the entity's values have to go too.
 fn Entities.free(edit self, handle: Handle) -> Entity? {
@@ -81,7 +87,12 @@ fn Entities.free(edit self, handle: Handle) -> Entity? {
 
 // Ends every life, and starts the numbers again. The serials carry on, or a new entity would get an
 // old one's handle.
-fn Entities.free_all(edit self) { self = Entities { next_serial: @next_serial } }
+fn Entities.free_all(edit self) { (@living, @freed) = (Column.new(), []) }
+
+fn Entities.with_loan<L, M>(take self, take loan: M) -> Entities<M> {
+  Entities { living, freed, next_serial, .. } = take self
+  Entities { living, freed, next_serial, loan }
+}
 
 // The numbers that have been freed and are still free, in the order that they were freed.
 internal spec fn Entities.free_numbers(self) -> [Entity] { @freed }
@@ -93,14 +104,14 @@ internal spec fn Entities.has_destroyed(self, handle: Handle) -> Bool {
   @has_issued(handle) and not @is_alive(handle)
 }
 
-spec fn Entities.remembers_deaths_of(self, before: Entities) -> Bool {
+spec fn Entities.remembers_deaths_of(self, before: Entities<L>) -> Bool {
   every handle: Handle {
     if before.has_destroyed(handle) { @has_destroyed(handle) }
   }
 }
 
 // Whether the same entities are alive, with the same numbers, apart from one.
-spec fn Entities.agrees_except(self, before: Entities, changed: Handle) -> Bool {
+spec fn Entities.agrees_except(self, before: Entities<L>, changed: Handle) -> Bool {
   every handle: Handle {
     handle == changed or @number_of(handle) == before.number_of(handle)
   }

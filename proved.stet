@@ -619,7 +619,7 @@ pub proof fn numbers_and_handles_agree(entities: Entities, number: Entity, handl
   claim entities.handle_of(number) == entities.living.get(number)
 }
 
-// Entities claims that each of its methods keeps `has_destroyed` true, so this is for good.
+// A World claims that each of its methods keeps `has_destroyed` true, so this is for good.
 pub fn destroying_ends_just_one_life(edit world: World<Properties>, handle: Handle) -> Bool {
   claim result == (old world).entities.is_alive(handle)
   claim every other: Handle {
@@ -654,7 +654,7 @@ pub fn a_new_entity_inherits_nothing(edit world: World<Properties>) -> Entity {
   proved require only_the_living_have_values(world)
   claim world.columns.lacks(result) and only_the_living_have_values(world)
 
-  world.entities.create().0
+  world.create().0
 }
 
 // Requests change nothing until the closure has ended or failed. Then just the requested entities
@@ -672,6 +672,24 @@ pub fn requested_destructions_follow(
 
   world.with_destructions((_, _, edit destructions) => {
     for handle in doomed { destructions.request(handle) }
+    if should_fail { fail Stop {} }
+  })
+}
+
+// Lending the entities loses no death, even if the closure creates an entity with a dead one's
+// number.
+pub fn a_wrapper_revives_nobody(
+  edit world: World<Properties>,
+  dead: Handle,
+  doomed: Handle,
+  should_fail: Bool,
+) {
+  proved require world.entities.has_destroyed(dead)
+  claim world.entities.has_destroyed(dead)
+
+  world.with_destructions((_, edit entities, edit destructions) => {
+    _ = entities.create()
+    destructions.request(doomed)
     if should_fail { fail Stop {} }
   })
 }
@@ -715,7 +733,7 @@ pub fn an_emptied_world_numbers_as_a_new_one(
 
 // Returns the number that a creation got.
 fn take_step(edit world: World<Properties>, step: Step) -> Entity? {
-  :destroy(number) = step else return world.entities.create().0
+  :destroy(number) = step else return world.create().0
   if world.entities.handle_of(number) is some(handle) { world.destroy(handle) }
   none
 }

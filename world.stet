@@ -40,7 +40,7 @@ every record of Clearable is Clearable {
   }
 }
 
-pub type World<C: Columns> { pub columns: C, pub entities: Entities }
+pub type World<C: Columns> { pub columns: C, pub readonly entities: Entities }
   // A program that called with_destructions would have to prove this of its own closure.
   claim every method except [with_destructions] { @entities.remembers_deaths_of(old @entities) }
 
@@ -49,8 +49,12 @@ pub fn World.new(take columns: C) -> World<C> {
   claim result.entities.living.is_empty() and result.entities.free_numbers().is_empty()
   claim identical(result.columns, old columns)
 
-  World { columns, entities: Entities {} }
+  World { columns, entities: Entities { loan: () } }
 }
+
+// Creates an entity, and returns its number and its handle. A visitor calls `create` on the
+// entities that with_destructions lends.
+pub fn World.create(edit self) -> (Entity, Handle) { @entities.create() }
 
 // Removes an entity's values from every column, and frees its number. Returns false, and changes
 // nothing, if it was dead already.

@@ -12,10 +12,10 @@ data Properties {
 
 fn main() -> u8 {
   var world = World.new(Properties {})
-  (_, first) = world.entities.create()
+  (_, first) = world.create()
   world.destroy(first)
   for life in 0..lives {
-    (number, handle) = world.entities.create()
+    (number, handle) = world.create()
     world.columns.health.insert(number, life)
     world.columns.motion.insert(number, life, life)
     if number != 0 or world.entities.is_alive(first) or not world.destroy(handle) {

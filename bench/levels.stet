@@ -16,7 +16,7 @@ data WrongCount { got: Int, expected: Int }
 
 fn play_level(edit world: World<Properties>, size: Size) {
   for expected in 0..size {
-    (number, _) = world.entities.create()
+    (number, _) = world.create()
     if number != expected { fail WrongNumber { got: number, expected } }
     world.columns.health.insert(number, 1)
     world.columns.frozen.insert(number, ())

@@ -158,7 +158,7 @@ type InWorld {
 }
 
 fn InWorld.add_entity(edit self) {
-  (entity, handle) = @world.entities.create()
+  (entity, handle) = @world.create()
   @live.push(handle)
   @world.columns.add_entity(entity, edit @rng)
 }

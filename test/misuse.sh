@@ -16,7 +16,7 @@ import sim/columns
 
 fn main() {
   var world = columns.World.new(columns.Column<Int>.new())
-  (_, handle) = world.entities.create()
+  (_, handle) = world.create()
   $2
   _ = world.destroy(handle)
 }
@@ -42,9 +42,13 @@ refuses edit-overlap 'world.with_destructions((_, _, _) => _ = world.clear())'
 refuses not-public 'world.with_destructions((_, edit entities, _) => entities.free_all())'
 
 # Nothing is created under a join that uses the living.
-refuses edit-overlap 'columns.join(world.entities.living, (_, _) => _ = world.entities.create())'
-refuses edit-overlap \
-  'columns.join(world.columns, columns.having(world.entities.living), (_, _) => _ = world.entities.create())'
+refuses edit-overlap 'columns.join(world.entities.living, (_, _) => _ = world.create())'
+refuses edit-overlap 'world.with_destructions((_, edit entities, _) => {
+    columns.join(entities.living, (_, _) => _ = entities.create())
+  })'
+refuses edit-overlap 'world.with_destructions((health, edit entities, _) => {
+    columns.join(health, columns.having(entities.living), (_, _) => _ = entities.create())
+  })'
 
 # Only creating, destroying and emptying changes the living.
 refuses private-field '_ = world.entities.living.remove(0)'

@@ -29,7 +29,7 @@ test "an emptied world has no entities or values, and its numbers start again" {
   world.columns.motion.join((_, _, _) => visits += 1)
   expect visits == 0 and visit_living(world).is_empty()
 
-  created = List.filled_by(4, _ => world.entities.create())
+  created = List.filled_by(4, _ => world.create())
   expect created.map(((number, _)) => number) == [0, 1, 2, 3]
   expect_no_values(world.columns)
   expect visit_living(world) == [0, 1, 2, 3]
@@ -89,7 +89,7 @@ test "a handle from before the emptying can't touch its number's next owner" {
   var (world, handles) = world_of(2)
   world.destroy(handles[0])
   world.clear()
-  heirs = List.filled_by(2, _ => world.entities.create().1)
+  heirs = List.filled_by(2, _ => world.create().1)
   for handle in handles {
     expect world.entities.number_of(handle) is none and heirs.all(heir => handle < heir)
     expect not world.destroy(handle)
@@ -105,7 +105,7 @@ Names is Columns, Clearable { may edit }
 
 test "emptying reaches the columns in nested records, tuples and private fields" {
   var world = World.new((Names {}, Properties {}))
-  (number, _) = world.entities.create()
+  (number, _) = world.create()
   world.columns.0.names.insert(number, "toad")
   world.columns.1.motion.insert_second(number, 2)
   expect world.clear() == 1
@@ -121,7 +121,7 @@ Scores is Columns {
 
 test "a world that's never emptied doesn't need Clearable columns" {
   var world = World.new(Scores {})
-  (number, handle) = world.entities.create()
+  (number, handle) = world.create()
   world.columns.scores[number] = 1
   expect world.destroy(handle) and world.columns.scores.is_empty()
 }

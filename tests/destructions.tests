@@ -1,4 +1,4 @@
-import columns { Entity, Handle, World, join, update, without }
+import columns { Entities, Entity, Handle, World, join, update, without }
 import ./world { Properties, create_numbers, world_of }
 
 data Stop { at: Entity }
@@ -122,4 +122,33 @@ test "a join of the living can request destructions" {
   })
 
   expect world.entities.living.entities() == [0, 1]
+}
+
+fn count_alive<L>(entities: Entities<L>, handles: [Handle]) -> Int {
+  handles.count(handle => entities.is_alive(handle))
+}
+
+test "entities can be passed to a helper and saved to ask later, whether or not they're lent" {
+  var (world, handles) = world_of(2)
+  var saved = [world.entities].list()
+  world.with_destructions((_, edit entities, edit destructions) => {
+    handles.push(entities.create().1)
+    saved.push(entities.snapshot())
+    for handle in handles { destructions.request(handle) }
+    expect count_alive(entities, handles) == 3
+  })
+
+  expect count_alive(world.entities, handles) == 0
+  expect saved.map(entities => count_alive(entities, handles)) == [2, 3]
+}
+
+test "one world's wrapper can be inside another's, and create entities in both" {
+  var (outer, _) = world_of(1), (inner, _) = world_of(2)
+  outer.with_destructions((_, edit ours, _) => {
+    inner.with_destructions((_, edit theirs, _) => {
+      expect ours.create().0 == 1 and theirs.create().0 == 2
+    })
+  })
+
+  expect outer.entities.living.size() == 2 and inner.entities.living.size() == 3
 }

@@ -1,8 +1,8 @@
 // Creates and destroys entities at random beside the plain version, directly and from all eight
 // joins, empties the world between levels, and compares every answer and every order.
 import columns {
-  Column, Destructions, Entities, Entity, Group, Handle, World, join, join2, join3, update, update2,
-  update3,
+  Column, Destructions, Entity, Group, Handle, LentEntities, World, join, join2, join3, update,
+  update2, update3,
 }
 import random
 import ./plain { PlainColumn, PlainWorld, plain_join }
@@ -29,8 +29,8 @@ type Shadow {
   has_failed: Bool = false,
 }
 
-fn Shadow.create(edit self, edit entities: Entities) -> ignorable Entity {
-  (number, handle) = entities.create()
+fn Shadow.note_creation(edit self, created: (Entity, Handle)) -> ignorable Entity {
+  (number, handle) = created
   expect number == @plain.create() and not @handles.has(handle)
   @handles.push(handle)
   number
@@ -60,7 +60,7 @@ fn Shadow.give_values(edit self, edit properties: Properties, entity: Entity) {
 fn Shadow.visit(
   edit self,
   entity: Entity,
-  edit entities: Entities,
+  edit entities: LentEntities,
   edit destructions: Destructions,
 ) {
   @visited.push(entity)
@@ -71,7 +71,7 @@ fn Shadow.visit(
     @requested.push(id)
   }
 
-  if @rng.chance(0.05) { @create(edit entities) }
+  if @rng.chance(0.05) { @note_creation(entities.create()) }
   @has_failed = @rng.chance(0.01)
   if @has_failed { fail Stop {} }
 }
@@ -153,7 +153,7 @@ fn Shadow.play_level(edit self, edit world: World<Properties>) {
   births = [1, 5, 30][@rng.below(3)]
   for _ in 0..8 {
     for _ in 0..births {
-      number = @create(edit world.entities)
+      number = @note_creation(world.create())
       @give_values(edit world.columns, number)
       if @rng.chance(0.2) {
         id = @rng.below(@handles.size)

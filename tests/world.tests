@@ -9,12 +9,12 @@ pub data Properties {
 // Returns a world of the entities from 0 up, and their handles.
 pub fn world_of(count: Size) -> (World<Properties>, List<Handle>) {
   var world = World.new(Properties {})
-  handles = List.filled_by(count, _ => world.entities.create().1)
+  handles = List.filled_by(count, _ => world.create().1)
   (world, handles)
 }
 
 pub fn create_numbers(edit world: World<Properties>, count: Size) -> List<Entity> {
-  List.filled_by(count, _ => world.entities.create().0)
+  List.filled_by(count, _ => world.create().0)
 }
 
 test "a new entity gets the most recently freed number, or else the lowest unused one" {
@@ -38,7 +38,7 @@ test "a number's next owner gets no values, and the old handle can't touch it" {
   world.columns.motion.insert(0, 2, 3)
   expect world.destroy(handles[0])
 
-  (number, heir) = world.entities.create()
+  (number, heir) = world.create()
   expect number == 0
   expect world.columns.health.is_empty() and world.columns.frozen.is_empty()
   expect world.columns.motion.first.is_empty() and world.columns.motion.second.is_empty()
@@ -88,11 +88,11 @@ test "the living can filter a join, and drive it if they're the fewest" {
 
 test "handles can be sorted, used as keys and stored in columns" {
   var world = World.new(Column<Handle>.new())
-  (_, prey) = world.entities.create()
-  (number, hunter) = world.entities.create()
+  (_, prey) = world.create()
+  (number, hunter) = world.create()
   world.columns.insert(number, prey)
   world.destroy(prey)
-  (_, stranger) = world.entities.create()
+  (_, stranger) = world.create()
   expect world.columns.get(number) is some(target) and not world.entities.is_alive(target)
 
   scores = Map.of_pairs([(stranger, 1), (hunter, 2), (prey, 3)])
@@ -102,9 +102,25 @@ test "handles can be sorted, used as keys and stored in columns" {
 
 test "destroying reaches the columns in nested records and tuples" {
   var world = World.new((Column<Text>.new(), Properties {}))
-  (number, handle) = world.entities.create()
+  (number, handle) = world.create()
   world.columns.0.insert(number, "toad")
   world.columns.1.motion.insert_second(number, 2)
   world.destroy(handle)
   expect world.columns.0.is_empty() and world.columns.1.motion.second.is_empty()
+}
+
+test "a world that's replaced by its copy knows just what the copy did" {
+  var (world, handles) = world_of(3)
+  for number in 0..3 { world.columns.health.insert(Entity(number), 5 + number) }
+  checkpoint = copy world
+  world.destroy(handles[1])
+  (number, heir) = world.create()
+  expect number == 1
+  world.columns.health.insert(1, 9)
+
+  world = checkpoint
+  expect handles.map(handle => world.entities.number_of(handle)) == [0, 1, 2]
+  expect world.columns.health.entities() == [0, 1, 2] and world.columns.health.values() == [5, 6, 7]
+  expect not world.entities.is_alive(heir)
+  expect create_numbers(edit world, 1) == [3]
 }

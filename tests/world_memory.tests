@@ -5,7 +5,7 @@ import ./world { Properties, world_of }
 // Creates entities that have every property, and then destroys them all.
 fn live_and_die(edit world: World<Properties>, count: Entity) {
   for _ in 0..count {
-    (number, _) = world.entities.create()
+    (number, _) = world.create()
     world.columns.health.insert(number, 1)
     world.columns.frozen.insert(number, ())
     world.columns.motion.insert(number, 2, 3)
