@@ -650,6 +650,12 @@ pub fn destroying_removes_just_its_values(edit world: World<Properties>, handle:
   _ = world.destroy(handle)
 }
 
+pub fn a_new_world_has_no_values(take columns: Properties) -> World<Properties> {
+  claim every number: Entity { result.columns.lacks(number) }
+
+  World.new(columns)
+}
+
 pub fn a_new_entity_inherits_nothing(edit world: World<Properties>) -> Entity {
   proved require only_the_living_have_values(world)
   claim world.columns.lacks(result) and only_the_living_have_values(world)
