@@ -15,6 +15,7 @@ None.
 9. Destroying an entity changes no other entity's life or values, and requesting it doesn't change what the join visits.
 10. After I empty a world, nobody is alive in it, and none of its columns or groups has a value.
 11. An emptied world hands out the same numbers as a new one would, and takes no more memory.
+12. A new world has no values, so its entities start with none.
 
 ## Other rules
 - If required columns tie for smallest, the one that's named first drives the join, and a filter's come last.

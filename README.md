@@ -123,7 +123,7 @@ You list a world's columns and groups once, as the fields of a `data` record, wh
 
 | `World<C>` | What it does |
 |-|-|
-| `World.new(columns)` | Makes a world from empty columns. |
+| `World.new(columns)` | Makes a world. It stops the program if any column or group has a value. A type with a `remove_values` of its own isn't checked. |
 | `columns` | Your record, to read, change and join as usual. |
 | `create()` | Returns a number and a handle. It takes the most recently freed number that's still free, or else the lowest never used, starting at 0. |
 | `entities.is_alive(handle)`, `entities.number_of(handle)` | Says whether an entity is alive, and gives its number only while it is. |
@@ -195,11 +195,12 @@ Everything here is proved for calls that return or fail. Nothing proves that a c
 
 Those proofs hold for columns of any size, with any entity numbers. They leave a gap at the line in each join that hands a match to your visitor. It's only tested that this line calls it once for each match, that one visit's requests are still there at the next, and that the failure is the visitor's own.
 
-**Worlds.** What's said of `destroy`, `clear` and `with_destructions` is proved for a world of two columns and a group. Other worlds, such as those with nested records or tuples, are only tested. No proof covers replacing a whole world or its `columns`.
+**Worlds.** What's said of `World.new`, `destroy`, `clear` and `with_destructions` is proved for a world of two columns and a group. Other worlds, such as those with nested records or tuples, are only tested. No proof covers replacing a whole world or its `columns`.
 - A destroyed entity's handle is never alive again, whatever `create`, `destroy` and `clear` do later.
 - No two living entities share a number, and `living`, `handle_of`, `number_of` and `is_alive` agree.
 - Creating takes the most recently freed number, or the lowest that isn't alive if none is free, and changes no other entity's life.
 - `destroy` removes all the entity's values, and changes no other entity's life or values. With a dead handle it changes nothing.
+- A new world has no values. That's checked on every call of `World.new`, and it's only tested that empty columns pass.
 - If you only store values for the living, a new entity has none, even if `destroy` or `clear` freed its number.
 - `with_destructions` ends the lives of just the requested entities, whether its closure ends or fails, and fails just when that has. That's proved of a closure that makes any number of requests and does nothing else. That dead handles stay dead is proved of a closure that creates one entity and makes one request. The rest is only tested: that the destructions wait for the closure to end, go in order and remove just those entities' values.
 - `clear` returns how many were alive, and leaves nobody alive and no value in any column or group. Every earlier handle is dead for good.

@@ -3,19 +3,34 @@
 part of columns
 
 // What a world keeps its values in: a column, a group, or a record or tuple of any number of these.
-pub trait Columns: Owned edits { remove_values(edit self, entity: Entity) }
+pub trait Columns: Owned edits {
+  remove_values(edit self, entity: Entity)
+
+  // A type with a remove_values of its own gets this default, and so isn't checked.
+  internal has_values(self) -> Bool { false }
+}
 
 pub Column<T: Owned> is Columns {
   fn remove_values(edit self, entity: Entity) { _ = @remove(entity) }
+  fn has_values(self) -> Bool { not @is_empty() }
 }
 
 pub Group<A: Owned, B: Owned> is Columns {
   fn remove_values(edit self, entity: Entity) { @remove(entity) }
+  fn has_values(self) -> Bool { @first.has_values() or @second.has_values() }
 }
 
 every record of Columns is Columns {
   fn remove_values(edit self, entity: Entity) {
     for part in Self { self[part].remove_values(entity) }
+  }
+
+  fn has_values(self) -> Bool {
+    for part in Self {
+      if self[part].has_values() { return true }
+    }
+
+    false
   }
 }
 
@@ -44,11 +59,12 @@ pub type World<C: Columns> { pub columns: C, pub readonly entities: Entities }
   // A program that called with_destructions would have to prove this of its own closure.
   claim every method except [with_destructions] { @entities.remembers_deaths_of(old @entities) }
 
-// Makes a world with no entities, so its columns should be empty.
+// Makes a world with no entities, and panics if its columns have a value for one to inherit.
 pub fn World.new(take columns: C) -> World<C> {
   claim result.entities.living.is_empty() and result.entities.free_numbers().is_empty()
   claim identical(result.columns, old columns)
 
+  if columns.has_values() { panic("a new world's columns have to be empty") }
   World { columns, entities: Entities { loan: () } }
 }
 
