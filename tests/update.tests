@@ -11,6 +11,18 @@ test "an entity is still visited after its removal has been requested" {
   expect visited == [1, 2, 3, 4] and column.entities().sorted() == [2, 4]
 }
 
+test "removals go in the order first requested" {
+  var column = numbered([0, 1, 2, 3, 4, 5]), visits = 0
+  update(edit column, (entity, _, edit removals) => {
+    visits += 1
+    if entity == 0 {
+      for doomed in [1, 3, 1, 9, 0, 3] { removals.request(Entity(doomed)) }
+    }
+  })
+
+  expect visits == 6 and column.entities() == [4, 5, 2]
+}
+
 test "a removal can be from one column or from both" {
   var first = numbered([1, 2, 3]), second = numbered([3, 2, 1])
   update2(edit first, edit second, (entity, _, _, edit removals) => match entity {
