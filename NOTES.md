@@ -16,12 +16,13 @@ None.
 10. After I empty a world, nobody is alive in it, and none of its columns or groups has a value.
 11. An emptied world hands out the same numbers as a new one would, and takes no more memory.
 12. A new world has no values, so its entities start with none.
+13. Requesting a removal again changes no answer, and memory doesn't grow with the repeats.
 
 ## Other rules
 - If required columns tie for smallest, the one that's named first drives the join, and a filter's come last.
 - A group's join is driven by its front section, unless the filter requires a column that's smaller than that.
 - A new entity goes at the end of its column, and replacing a value doesn't move it. In a group, completing or breaking a pair reorders both columns.
-- Requesting a removal twice, or for an entity that the column doesn't have, does nothing more.
+- Requesting a removal for an entity that the column doesn't have does nothing.
 - A column is in one group at most.
 - Destroying an entity reorders each column and group as its `remove` would.
 - Emptying a world starts its numbers again, but not its handles: later ones differ from all the earlier ones, and sort after them.

@@ -57,7 +57,7 @@ Each can take a filter before the visitor, which requires or excludes any number
 
 A join walks its smallest required column, counting the filter's, and visits the matches in that column's order. If the visitor fails, the join stops and passes the failure on.
 
-An update's visitor also gets `edit removals`. `removals.request(entity)` removes any entity from all the columns that the update edits. With two or three, `removals.first.request(entity)` removes it from just that one, as do `second` and `third`. Removals take effect when the join ends, even by a failure, so an entity is still visited after its removal has been requested.
+An update's visitor also gets `edit removals`. `removals.request(entity)` removes any entity from all the columns that the update edits. With two or three, `removals.first.request(entity)` removes it from just that one, as do `second` and `third`. Removals take effect when the join ends, even by a failure, so an entity is still visited after its removal has been requested. They go in the order first requested, and repeating a request does nothing and takes no memory.
 
 A visitor can directly change a column that isn't part of the join. The compiler refuses one that changes a filter's column, or that names a column that's being updated. To read other entities' values there, copy the column first.
 
@@ -191,6 +191,7 @@ Everything here is proved for calls that return or fail. Nothing proves that a c
 - It goes in the order of the smallest required column, and a tie goes to the one that's named first. A group's front section counts as a column.
 - A join fails just when its visitor has, and doesn't call it again after that.
 - Requesting a removal doesn't change what a join reaches. Once the join has ended or failed, each column loses just the entities that were requested for it.
+- A column's requests list each entity once, in the order first requested. That a repeat takes no memory is only tested.
 - An edit changes the visited entity's own values, and no others, and it stays whether the update ends or fails. That's proved of a visitor that edits every entity, and of one that edits one entity, requests removals and fails.
 
 Those proofs hold for columns of any size, with any entity numbers. They leave a gap at the line in each join that hands a match to your visitor. It's only tested that this line calls it once for each match, that one visit's requests are still there at the next, and that the failure is the visitor's own.
@@ -220,6 +221,6 @@ It's only tested that an insert takes constant time on average, by counting the 
 - That a world allocates nothing more while the same number of entities come and go.
 - That the index's range covers the largest run of entities, whatever cycle they were added in, and follows numbers that count up.
 
-Plain tests run vector code a lane at a time. So test/vectors.sh runs the join tests again on real instructions, and test/simulation.sh checks the built simulation, with up to a million entities. test/churn.sh reuses one number 20 million times, test/levels.sh empties worlds of a million entities under a limit on memory, and test/misuse.sh checks what the compiler refuses to do to a world.
+Plain tests run vector code a lane at a time. So test/vectors.sh runs the join tests again on real instructions, and test/simulation.sh checks the built simulation, with up to a million entities. test/churn.sh reuses one number 20 million times, test/levels.sh empties worlds of a million entities under a limit on memory, test/requests.sh repeats 400 million removal requests under another, and test/misuse.sh checks what the compiler refuses to do to a world.
 
 A program that imports the package proves a few of its claims again, for its own types. test/importer.sh checks that with the examples above.

@@ -4,7 +4,17 @@
 part of columns
 
 // The entities that will be removed from one column.
-pub type Removals { requested: List<Entity> = [] }
+pub type Removals {
+  // Each is here once, in the order first requested.
+  requested: List<Entity> = [],
+  // The same entities, as a mask for each block of numbers. A Set of them would be far larger when
+  // a whole level goes, and so slower.
+  masks: Map<Entity, Mask> = Map(),
+}
+  claim every entity: Entity {
+    @requested.count_of(entity)
+      == Int(@masks.get(entity / block_size) is some(mask) and has_bit(mask, entity % block_size))
+  }
 
 // The removals from each of a join's columns, in the order that the columns were passed.
 pub data Removals2 { first: Removals = Removals {}, second: Removals = Removals {} }
@@ -18,15 +28,19 @@ pub data Removals3 {
 // Asks for any entity to be removed once the join has ended. It's harmless to ask twice, or for an
 // entity that the column doesn't have.
 pub fn Removals.request(edit self, entity: Entity) {
-  claim @requested == old @requested + [entity]
+  claim @adds(old self, entity)
 
+  edit mask = @masks.get_or_insert(entity / block_size, 0)
+  bit = Mask(1) << (entity % block_size)
+  if mask & bit != 0 { return }
+  mask |= bit
   @requested.push(entity)
 }
 
 // Asks for an entity to be removed from both columns.
 pub fn Removals2.request(edit self, entity: Entity) {
-  claim @first.requested == old @first.requested + [entity]
-  claim @second.requested == old @second.requested + [entity]
+  claim @first.adds(old @first, entity)
+  claim @second.adds(old @second, entity)
 
   @first.request(entity)
   @second.request(entity)
@@ -34,9 +48,9 @@ pub fn Removals2.request(edit self, entity: Entity) {
 
 // Asks for an entity to be removed from all three columns.
 pub fn Removals3.request(edit self, entity: Entity) {
-  claim @first.requested == old @first.requested + [entity]
-  claim @second.requested == old @second.requested + [entity]
-  claim @third.requested == old @third.requested + [entity]
+  claim @first.adds(old @first, entity)
+  claim @second.adds(old @second, entity)
+  claim @third.adds(old @third, entity)
 
   @first.request(entity)
   @second.request(entity)
@@ -75,6 +89,12 @@ fn Removals2.apply_to_group<A: Owned, B: Owned>(self, edit group: Group<A, B>) {
 
     _ = group.remove_second(entity)
   }
+}
+
+// Whether these are the earlier requests, and then an entity if it wasn't among them.
+spec fn Removals.adds(self, before: Removals, entity: Entity) -> Bool {
+  earlier = before.requested
+  @requested == if earlier.has(entity) { earlier } else { earlier + [entity] }
 }
 
 // Whether a column shows just these removals, and a value that was stored for one entity before
