@@ -1,5 +1,6 @@
 import random
 import ./block { all_of }
+import ./entity_set { EntitySet }
 import ../tests/helpers { cast }
 
 fn table_of(entities: [Entity]) -> PlaceTable {
@@ -173,4 +174,46 @@ test "a column that hovers where its slots widen isn't rebuilt at each crossing"
   }
 
   meter.expect_constant_work(150_000)
+}
+
+// When the next level is loaded, and the order in which the last one's entities are removed.
+type Loading = before | meanwhile | after
+type Unloading = oldest_first | newest_first | shuffled
+
+fn remove(edit set: EntitySet, entity: Entity) {
+  set.swap_remove(entity, set.place_of(entity) else panic("the entity was pushed"))
+}
+
+// A lookup of a stray is several times slower, so their share says how fast a join is.
+test "a level's entities get slots, however and whenever the last level was unloaded" (
+  numbering: Numbering,
+  loading: Loading,
+  unloading: Unloading,
+  seed: u32,
+) {
+  var rng = random.new(seed)
+  (count, stride) = (500 + rng.below(1500), 1 + rng.below(20))
+  next = List.filled_by(count, n => Entity(3_000_000_000 + n * stride))
+  var last = List.filled_by(count * [1, 2, 10][rng.below(3)], n => numbering.entity(n))
+  last.retain(entity => not next[0] <= entity <= next[count - 1])
+
+  var set = EntitySet.new(), loaded = 0
+  for entity in last { set.push(entity) }
+  if unloading is :newest_first { last.reverse() }
+  if unloading is :shuffled { rng.shuffle(edit last) }
+  for at, entity in last {
+    due = match loading {
+      :before => count
+      :meanwhile => count * at / last.size
+      :after => 0
+    }
+
+    for arriving in next[loaded..due] { set.push(arriving) }
+    loaded = due
+    remove(edit set, entity)
+  }
+
+  for arriving in next[loaded..] { set.push(arriving) }
+  expect set.entities.sorted() == next
+  expect set.places.strays.size <= count / 8
 }
