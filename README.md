@@ -33,7 +33,7 @@ fn main() {
 demo/main.stet is a longer example. Build it with `stet build demo/main.stet -o tmp/demo`.
 
 ## Columns
-An `Entity` is any u32, which you choose or get from a world. Lookups and removals take constant time, as do inserts (amortized).
+An `Entity` is any u32, which you choose or get from a world. Lookups take constant time, as do inserts and removals (amortized).
 
 | `Column<T>` | What it does |
 |-|-|
@@ -43,7 +43,7 @@ An `Entity` is any u32, which you choose or get from a world. Lookups and remova
 | `entities()`, `values()` | The packed arrays, in the same order. You can change the values. |
 | `size()`, `is_empty()`, `clear()` | As on a list. |
 
-The index has a slot for each number in one range, around the column's main run of entities. A slot takes two bytes, or four once the column has over 65,535 values. Entities outside the range go in a hash table, and joins on those are three to five times slower with 10,000 entities, and about ten times with a million. Unused numbers inside it cost memory: a million entities that are 100 apart take about 450 MB. So keep your numbers close together. You can reuse them or keep counting up, since an insert now and then rebuilds the index around the entities that are there. Removals free no memory, but `clear` does. A column holds at most 2^32 - 1 values.
+The index has a slot for each number in one range, around the column's main run of entities. A slot takes two bytes, or four once the column has over 65,535 values. Entities outside the range go in a hash table, and joins on those are three to five times slower with 10,000 entities, and about ten times with a million. Unused numbers inside it cost memory: a million entities that are 100 apart take about 450 MB. So keep your numbers close together. You can reuse them or keep counting up, since an insert or a removal now and then rebuilds the index around the entities that are there. So joins are about as fast whether you unload a level before or after you load the next. Only `clear` is sure to free memory. A column holds at most 2^32 - 1 values.
 
 ## Joins
 | Columns | To read | To edit and remove | The visitor gets |
@@ -209,17 +209,18 @@ Those proofs hold for columns of any size, with any entity numbers. They leave a
 
 **Time**
 - A join only walks an excluded column if that's smaller than its smallest required column.
-- An insert only rebuilds the index when its slots have to widen, or after at least n / 8 inserts since it was rebuilt with n values.
+- Once the index has been rebuilt with n values, an insert only rebuilds it again when its slots have to widen, after at least n / 8 inserts, or when fewer than three quarters of n values are there.
+- A removal that leaves n values only considers a rebuild if there have been n / 16 removals since that was last done.
 - An insert never grows the index past 1,344 slots for each value, and 65 more.
 
-It's only tested that an insert takes constant time on average, by counting the work that rebuilds do. No test or proof measures the time of a lookup, a removal or a join.
+It's only tested that inserts and removals take constant time on average, by counting the work that rebuilds do. test/unload.sh times updates after a level is unloaded, and removals that keep changing which of two ranges is larger. No other test or proof measures time.
 
 **Only tested,** mostly against Maps and a plain version that also fixes every order
 - All eight joins from end to end, with visitors that edit, remove and fail, on columns from a few entities to over 65,535.
 - Where an insert or a removal leaves a column's entities, and the order of the living.
 - Creating entities and requesting destructions from all eight joins, nested joins, and copies of a world, with an emptying between levels.
 - That a world allocates nothing more while the same number of entities come and go.
-- That the index's range covers the largest run of entities, whatever cycle they were added in, and follows numbers that count up.
+- That the index's range covers the largest run of entities, whatever cycle they were added in, follows numbers that count up, and moves to the next level's when the last is unloaded.
 
 Plain tests run vector code a lane at a time. So test/vectors.sh runs the join tests again on real instructions, and test/simulation.sh checks the built simulation, with up to a million entities. test/churn.sh reuses one number 20 million times, test/levels.sh empties worlds of a million entities under a limit on memory, test/requests.sh repeats 400 million removal requests under another, and test/misuse.sh checks what the compiler refuses to do to a world.
 

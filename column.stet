@@ -2,8 +2,8 @@ part of columns
 
 import ./sparse/entity_set { EntitySet }
 
-// One property's values, for the entities that have it. Lookups and removals take constant time, as
-// do inserts (amortized).
+// One property's values, for the entities that have it. Lookups take constant time, as do inserts
+// and removals (amortized).
 pub type Column<T: Owned> { index: EntitySet, packed: List<T> }
   // There are no holes: each entity has the value at its place, and each value has an entity.
   claim @packed.size == @index.entities.size

@@ -101,5 +101,8 @@ fn main() {
   for route in Route.all {
     compare_orders(1_000_000, 100_000, route)
     compare_orders(50_000, 5000, route)
+
+    // Here a removal's rebuild also narrows the slots.
+    compare_orders(200_000, 20_000, route)
   }
 }

@@ -66,6 +66,7 @@ pub inline fn EntitySet.swap_remove_via(edit self, entity: Entity, place: Size, 
   @places.unset(entity)
   if via < @entities.size { put(edit @entities, edit @places, last, via) }
   if place < via { put(edit @entities, edit @places, moved, place) }
+  @places.note_removal(@entities)
 }
 
 // Swaps an entity with the one at another place.

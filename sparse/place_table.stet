@@ -1,7 +1,8 @@
 // The sparse half of a sparse set: a table from an entity's number to its place in a packed list.
 //
 // It has a slot for each number in a window, so a lookup there is one load. The window follows the
-// entities as their numbers move on. The few that are outside it, the strays, are kept in a Map.
+// entities as they come and go. The few that are outside it, the strays, are kept in a Map.
+import hint
 import masks
 import ./block { Mask, Places, block_size, each_in }
 import ./window { Window, window_around }
@@ -22,8 +23,11 @@ pub type PlaceTable {
   // These are bytes, so that one list serves for both widths.
   slots: List<u8>,
   strays: Map<Entity, Place>,
-  // How many more entities have to be added before a stray may cause a rebuild.
+  // How many more entities have to be added before a stray may cause a rebuild. That's waived if
+  // it's over twice their count, since it was then set for a list that has lost many of them.
   patience: Int,
+  // How many removals have left many strays, since the window was last chosen or reviewed.
+  doubts: u32 = 0,
 } where slots.size >= bytes_for(window, is_wide)
   claim @slots.size == bytes_for(@window, @is_wide)
   // There's a spare slot after the window's, which is always vacant.
@@ -175,10 +179,15 @@ spec fn PlaceTable.keeps_layout_of(self, before: PlaceTable) -> Bool {
   @window == before.window and @is_wide == before.is_wide and @patience == before.patience
 }
 
+// Whether the waits are those that follow a rebuild of these entities.
+spec fn PlaceTable.is_fresh_for(self, entities: [Entity]) -> Bool {
+  entities.size / 8 <= @patience <= 3 * entities.size / 2 and @doubts == 0
+}
+
 // Gives an entity a place.
 pub inline fn PlaceTable.set(edit self, entity: Entity, place: Place) {
   require @can_hold(place)
-  claim @get(entity) == place and @keeps_layout_of(old self)
+  claim @get(entity) == place and @keeps_layout_of(old self) and @doubts == old @doubts
   claim every other: Entity { other == entity or @get(other) == (old self).get(other) }
 
   if not @covers(entity) {
@@ -191,7 +200,7 @@ pub inline fn PlaceTable.set(edit self, entity: Entity, place: Place) {
 }
 
 pub inline fn PlaceTable.unset(edit self, entity: Entity) {
-  claim @get(entity) is none and @keeps_layout_of(old self)
+  claim @get(entity) is none and @keeps_layout_of(old self) and @doubts == old @doubts
   claim every other: Entity { other == entity or @get(other) == (old self).get(other) }
 
   if not @covers(entity) {
@@ -215,16 +224,19 @@ pub inline fn PlaceTable.add_last(edit self, entities: [Entity]) {
 
   // A rebuild waits until the patience has run out, unless the slots have to widen. Each entity
   // uses up one, and a rebuild of n entities buys n / 8, so an insert's share of the rebuilds is
-  // constant.
+  // constant. It buys at most 3n / 2, so a wait is only waived once n / 4 removals have paid for
+  // that.
   claim before PlaceTable.rebuild {
-    old @patience <= 0 or (not old @is_wide and entities.size > 65_535)
+    old @patience <= 0
+      or old @patience > 2 * entities.size
+      or (not old @is_wide and entities.size > 65_535)
   }
 
   claim PlaceTable.rebuild.calls.size <= 1
   claim if PlaceTable.rebuild called {
-    @patience >= entities.size / 8 and @is_wide == (entities.size > 65_535)
+    @is_fresh_for(entities) and @is_wide == (entities.size > 65_535)
   } else {
-    @patience == old @patience - 1 and @is_wide == old @is_wide
+    @patience == old @patience - 1 and @is_wide == old @is_wide and @doubts == old @doubts
   }
 
   place = entities.size - 1
@@ -246,11 +258,50 @@ fn PlaceTable.add_misfit(edit self, entities: [Entity]) {
   if @can_hold(place) and @strays.is_empty() and @offset(entity) < 2 * entities.size {
     @extend_to(entity)
     @set(entity, place)
-  } else if @can_hold(place) and @patience >= 0 {
+  } else if @can_hold(place) and 0 <= @patience <= 2 * entities.size {
     @strays[entity] = place
   } else {
     @rebuild(entities)
   }
+}
+
+// Follows each removal from the packed list, since the window may have lost the entities that it
+// was chosen for, and there may be no insert to move it.
+pub inline fn PlaceTable.note_removal(edit self, entities: [Entity]) {
+  proved require @indexes(entities)
+  claim @indexes(entities)
+
+  // A review of n entities waits for n / 16 removals, so a removal's share of the work is constant.
+  claim before PlaceTable.review_window { old @doubts >= entities.size / 16 }
+  claim PlaceTable.review_window.calls.size <= 1
+  claim if PlaceTable.review_window called {
+    @doubts == 0 and (@keeps_layout_of(old self) or @is_fresh_for(entities))
+  } else {
+    @doubts <= old @doubts + 1 and @keeps_layout_of(old self)
+  }
+
+  // Most tables have no strays, and their removals should pay for nothing more than this test.
+  if @strays.is_empty() { return }
+  hint.cold_path()
+  if @strays.size <= entities.size / 32 { return }
+
+  // Reviews come less often where they seldom help: in a tiny list, or one that's mostly strays.
+  @doubts += 1
+  if @doubts > (entities.size + @strays.size) / 16 + 8 { @review_window(entities) }
+}
+
+// Rebuilds the table if a new window would leave clearly fewer strays. None does for scattered
+// numbers, or for two equal ranges, and there a rebuild would only cost time.
+fn PlaceTable.review_window(edit self, entities: [Entity]) {
+  require 0 < entities.size <= max_places
+  proved require @indexes(entities)
+  claim @indexes(entities) and @doubts == 0
+  claim @keeps_layout_of(old self) or @is_fresh_for(entities)
+
+  window = window_around(entities)
+  saved = @strays.size - entities.count(entity => entity -% window.start >= window.size)
+  if saved > @strays.size / 8 + entities.size / 32 { @rebuild(entities) }
+  @doubts = 0
 }
 
 // Moves the window's end to a little past an entity. While numbers are dense and count upward, this
@@ -270,7 +321,7 @@ fn PlaceTable.rebuild(edit self, entities: [Entity]) {
   require 0 < entities.size <= max_places
   proved require has_no_repeats(entities)
   claim @indexes(entities)
-  claim @patience >= entities.size / 8 and @is_wide == (entities.size > narrow_vacant)
+  claim @is_fresh_for(entities) and @is_wide == (entities.size > narrow_vacant)
   claim @window.size <= 64 + 1344 * entities.size
 
   window = window_around(entities)
@@ -281,7 +332,7 @@ fn PlaceTable.rebuild(edit self, entities: [Entity]) {
 
   self = PlaceTable { window, is_wide, slots, strays: Map(), patience: 0 }
   for place, entity in entities {
-    invariant @indexes(entities[..place])
+    invariant @indexes(entities[..place]) and @strays.size <= place
 
     @set(entity, place)
   }

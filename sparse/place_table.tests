@@ -116,12 +116,13 @@ fn Numbering.entity(self, n: Size) -> Entity {
   })
 }
 
-// A table and its list, with a count of the work that adding to it has caused.
+// A table and its list, with a count of the work that changing it has caused.
 type Meter {
   places: PlaceTable = PlaceTable.new(),
   entities: List<Entity> = [],
   reindexed: Size = 0,
   filled: Size = 0,
+  reviewed: Size = 0,
 }
 
 fn Meter.add(edit self, entity: Entity) {
@@ -141,11 +142,21 @@ fn Meter.add(edit self, entity: Entity) {
 fn Meter.remove(edit self, place: Size) {
   @places.unset(@entities.swap_remove(place))
   if place < @entities.size { @places.set(@entities[place], place) }
+  (doubts, window) = (@places.doubts, @places.window)
+  @places.note_removal(@entities)
+  if @places.doubts < doubts { @reviewed += @entities.size }
+  if @places.window != window {
+    @reindexed += @entities.size
+    @filled += @places.slots.size
+  }
 }
 
 // The limits are for each insert, and are the same whatever the size of the column.
 fn Meter.expect_constant_work(self, inserts: Size) {
   expect @reindexed <= 18 * inserts and @filled <= 16_384 * inserts
+
+  // There can't be more removals than inserts.
+  expect @reviewed <= 16 * inserts
 }
 
 test "an insert's share of the rebuilds is constant while a column grows, or replaces its entities" {
@@ -176,6 +187,20 @@ test "a column that hovers where its slots widen isn't rebuilt at each crossing"
   meter.expect_constant_work(150_000)
 }
 
+test "a removal's share of the rebuilds is constant while a column shrinks, with an insert now and then" {
+  set_time_limit(120s)
+  numbering = each(Numbering.all)
+  var meter = Meter {}, rng = random.new(0)
+  for n in 0..20_000 { meter.add(numbering.entity(n)) }
+  for n in 20_000..25_000 {
+    for _ in 0..5 { meter.remove(rng.below(meter.entities.size)) }
+    meter.add(numbering.entity(n))
+    if meter.entities.size < 5 { break }
+  }
+
+  meter.expect_constant_work(25_000)
+}
+
 // When the next level is loaded, and the order in which the last one's entities are removed.
 type Loading = before | meanwhile | after
 type Unloading = oldest_first | newest_first | shuffled
@@ -185,12 +210,7 @@ fn remove(edit set: EntitySet, entity: Entity) {
 }
 
 // A lookup of a stray is several times slower, so their share says how fast a join is.
-test "a level's entities get slots, however and whenever the last level was unloaded" (
-  numbering: Numbering,
-  loading: Loading,
-  unloading: Unloading,
-  seed: u32,
-) {
+fn expect_slots_follow(numbering: Numbering, loading: Loading, unloading: Unloading, seed: u32) {
   var rng = random.new(seed)
   (count, stride) = (500 + rng.below(1500), 1 + rng.below(20))
   next = List.filled_by(count, n => Entity(3_000_000_000 + n * stride))
@@ -216,4 +236,21 @@ test "a level's entities get slots, however and whenever the last level was unlo
   for arriving in next[loaded..] { set.push(arriving) }
   expect set.entities.sorted() == next
   expect set.places.strays.size <= count / 8
+}
+
+test "a level's entities get slots, however and whenever the last level was unloaded" (
+  numbering: Numbering,
+  loading: Loading,
+  unloading: Unloading,
+  seed: u32,
+) {
+  expect_slots_follow(numbering, loading, unloading, seed)
+}
+
+test "a level gets slots if it's loaded after one that left the table a long wait" {
+  expect_slots_follow(:widening_gaps, :after, :shuffled, 253)
+}
+
+test "a level gets slots if it outgrows its window while the last is still being unloaded" {
+  expect_slots_follow(:up, :meanwhile, :oldest_first, 4_294_967_294)
 }
