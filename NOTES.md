@@ -1,7 +1,7 @@
 # Notes
 
 ## Open questions
-None.
+- Should entities be able to move to a world with another type of columns? Building a world around a record of entities is refused, since that can revive the dead, and it was the only way to do so.
 
 ## Rules that must always hold
 1. An entity's value is the last one that I stored for it, whatever happens to other entities.

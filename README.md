@@ -140,15 +140,19 @@ Handles can be compared, used as keys and stored in columns, and they sort in th
 
 **During a join.** Wrap each outermost join in a `with_destructions` of its own. Joins that are nested in it are covered too, and use the same `destructions`. A requested entity stays alive, keeps its number and values, and is still visited, until the closure ends, even by a failure. The destructions then follow the join's own removals, in the order first requested. Repeated requests, and those for dead handles, do nothing.
 
-Any visitor can ask `entities` about handles. In a wrapper it can also call `entities.create()`, and the new entity is alive at once, and stays so if the join fails. The compiler refuses that in a join that uses the living. It also refuses the world's own `create`, `destroy`, `clear` or `with_destructions` inside a wrapper, or in a join of the world's columns. A visitor can't request a `clear`.
+Any visitor can ask `entities` about handles. In a wrapper it can also call `entities.create()`, and the new entity is alive at once, and stays so if the join fails. The compiler refuses that in a join that uses the living. It also refuses the world's own `create`, `destroy`, `clear` or `with_destructions` inside a wrapper, or in a join of the world's columns, unless that join walks a copy (see the limits). A visitor can't request a `clear`.
 
 The compiler refuses to replace a world's `entities`, inside a wrapper or outside, or to build a world around them. For that, a wrapper's have a type of their own, which can't be copied except by `snapshot()`. So a helper that creates takes `edit entities: LentEntities`, and one that asks about either kind is written `fn is_near<L>(entities: Entities<L>, …)`. A helper that creates in two wrappers' worlds also needs the line `from constants`.
 
 **Limits**
 - You can replace a whole world, as when a game loads a checkpoint. The result knows only the deaths and handles of the world that you put in. So an entity that was destroyed after the checkpoint is alive again, and a handle that was made after it can come to mean another entity. Restart a level with `clear()`, and not with a new world.
 - You can also replace a world's `columns`, and nothing checks that the new ones belong with its entities. Giving a saved world today's columns, and putting that world in, revives its handles with other entities' values.
+- A join under another name for a column may walk a copy, and then nothing is refused. After `health = world.columns.health`, a visitor of `join(health, …)` can destroy an entity or empty the world, and it's still given the dead. A value that it stores for one goes to the number's next owner. The same happens when a helper is passed both `edit world` and one of its columns.
+  - The column is copied if the world could change while the name is in use, so such a helper can pay for a copy at every call. That takes as much memory as the column, and time in proportion to it, however little the join visits.
+  - To keep the refusal and avoid the copy, write `health: read Column<Int> = world.columns.health`, or `edit health = world.columns.health` to change it. Pass a helper just the world, and name the column inside. A `read` parameter doesn't help.
 - A handle only means something in its own world, and in copies of it that are made after the handle.
 - Storing a value under a number that isn't alive is your mistake, and it isn't caught. The number's next owner would get that value.
+- Handles, columns and worlds can't be saved to a file, as they have no `Json` or `Bytes`. A checkpoint is a copy in memory.
 
 ## Speed
 These are for 10,000 entities with an F32 in each column, inserted in random order. To time your own machine, run `stet build bench/main.stet -o tmp/bench && tmp/bench 10000`.

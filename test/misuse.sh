@@ -41,6 +41,12 @@ refuses edit-overlap 'columns.join(world.entities.living, (_, _) => _ = world.cl
 refuses edit-overlap 'world.with_destructions((_, _, _) => _ = world.clear())'
 refuses not-public 'world.with_destructions((_, edit entities, _) => entities.free_all())'
 
+# The refusal holds under the short names that README.md recommends.
+refuses edit-overlap 'health: read columns.Column<Int> = world.columns
+  columns.join(health, (_, _) => _ = world.destroy(handle))'
+refuses edit-overlap 'edit health = world.columns
+  columns.join(health, (_, _) => _ = world.destroy(handle))'
+
 # Nothing is created under a join that uses the living.
 refuses edit-overlap 'columns.join(world.entities.living, (_, _) => _ = world.create())'
 refuses edit-overlap 'world.with_destructions((_, edit entities, _) => {

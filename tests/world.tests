@@ -86,6 +86,19 @@ test "the living can filter a join, and drive it if they're the fewest" {
   expect joined == [2, 1] and required == [2, 1] and others == [0, 3]
 }
 
+test "a join under a plain short name walks a copy, so its visitor can destroy" {
+  var (world, handles) = world_of(4)
+  for number in 0..4 { world.columns.health.insert(Entity(number), 5) }
+  health = world.columns.health
+  var visited = List<Entity>()
+  join(health, (entity, _) => {
+    visited.push(entity)
+    world.destroy(handles[3])
+  })
+
+  expect visited == [0, 1, 2, 3] and world.columns.health.entities() == [0, 1, 2]
+}
+
 test "handles can be sorted, used as keys and stored in columns" {
   var world = World.new(Column<Handle>.new())
   (_, prey) = world.create()
