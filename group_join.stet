@@ -21,6 +21,7 @@ pub fn Group.update<A: Owned, B: Owned, E>(
   filter: Filter = Filter {},
   visit: fn(Entity, edit A, edit B, edit Removals2) fails E,
 ) fails E {
+  // The walk gives a place in the first column, which is the entity's in the second too.
   proof @pairs_share_places()
   var removals = Removals2 {}
   failure = failure_of(
