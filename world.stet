@@ -11,12 +11,12 @@ pub trait Columns: Owned edits {
 }
 
 pub Column<T: Owned> is Columns {
-  fn remove_values(edit self, entity: Entity) { _ = @remove(entity) }
+  inline fn remove_values(edit self, entity: Entity) { _ = @remove(entity) }
   fn has_values(self) -> Bool { not @is_empty() }
 }
 
 pub Group<A: Owned, B: Owned> is Columns {
-  fn remove_values(edit self, entity: Entity) { @remove(entity) }
+  inline fn remove_values(edit self, entity: Entity) { @remove(entity) }
   fn has_values(self) -> Bool { @first.has_values() or @second.has_values() }
 }
 

@@ -2,7 +2,6 @@
 //
 // It has a slot for each number in a window, so a lookup there is one load. The window follows the
 // entities as they come and go. The few that are outside it, the strays, are kept in a Map.
-import hint
 import masks
 import ./block { Mask, Places, block_size, each_in }
 import ./window { Window, window_around }
@@ -281,8 +280,13 @@ pub inline fn PlaceTable.note_removal(edit self, entities: [Entity]) {
   }
 
   // Most tables have no strays, and their removals should pay for nothing more than this test.
-  if @strays.is_empty() { return }
-  hint.cold_path()
+  if not @strays.is_empty() { @doubt_window(entities) }
+}
+
+fn PlaceTable.doubt_window(edit self, entities: [Entity]) {
+  proved require @indexes(entities)
+  claim @indexes(entities)
+
   if @strays.size <= entities.size / 32 { return }
 
   // Reviews come less often where they seldom help: in a tiny list, or one that's mostly strays.
