@@ -150,9 +150,11 @@ The compiler refuses to replace a world's `entities`, inside a wrapper or outsid
 - A join under another name for a column may walk a copy, and then nothing is refused. After `health = world.columns.health`, a visitor of `join(health, …)` can destroy an entity or empty the world, and it's still given the dead. A value that it stores for one goes to the number's next owner. The same happens when a helper is passed both `edit world` and one of its columns.
   - The column is copied if the world could change while the name is in use, so such a helper can pay for a copy at every call. That takes as much memory as the column, and time in proportion to it, however little the join visits.
   - To keep the refusal and avoid the copy, write `health: read Column<Int> = world.columns.health`, or `edit health = world.columns.health` to change it. Pass a helper just the world, and name the column inside. A `read` parameter doesn't help.
+- Entities can't move to a world with another type of columns.
 - A handle only means something in its own world, and in copies of it that are made after the handle.
 - Storing a value under a number that isn't alive is your mistake, and it isn't caught. The number's next owner would get that value.
 - Handles, columns and worlds can't be saved to a file, as they have no `Json` or `Bytes`. A checkpoint is a copy in memory.
+- A program under `must not panic` can't be released with this package, which keeps some guards at run time. `must only panic explicitly` accepts those.
 
 ## Speed
 These are for 10,000 entities with an F32 in each column, inserted in random order. To time your own machine, run `stet build bench/main.stet -o tmp/bench && tmp/bench 10000`.
