@@ -1,5 +1,6 @@
-import columns { Clearable, Column, Columns, Entity, World, join }
-import ./world { Properties, create_numbers, world_of }
+import columns { Column, Columns, Entity, World, join }
+import ./helpers { Names, Scores, create_numbers, expect_no_values, healthy_world, world_of }
+import ./properties { Properties }
 
 fn visit_living(world: World<Properties>) -> List<Entity> {
   var visited = List<Entity>()
@@ -7,20 +8,9 @@ fn visit_living(world: World<Properties>) -> List<Entity> {
   visited
 }
 
-fn expect_no_values(properties: Properties) {
-  expect properties.health.is_empty() and properties.frozen.is_empty()
-  expect properties.motion.first.is_empty() and properties.motion.second.is_empty()
-  expect properties.motion.entities().is_empty()
-}
-
 test "an emptied world has no entities or values, and its numbers start again" {
   var (world, handles) = world_of(5)
-  for number in visit_living(world) {
-    world.columns.health.insert(number, 1)
-    world.columns.frozen.insert(number, ())
-    world.columns.motion.insert(number, 2, 3)
-  }
-
+  for number in visit_living(world) { world.columns.give_all(number) }
   expect world.destroy(handles[1]) and world.destroy(handles[3])
   expect world.clear() == 3
   expect not handles.any(handle => world.entities.is_alive(handle))
@@ -76,8 +66,7 @@ test "values that were stored by mistake go even if nobody is alive" {
 }
 
 test "emptying a world leaves its copy alone" {
-  var (world, handles) = world_of(3)
-  for number in visit_living(world) { world.columns.health.insert(number, 5 + number) }
+  var (world, handles) = healthy_world(3)
   var other = copy world
   world.clear()
   expect other.entities.living.values() == handles
@@ -99,24 +88,14 @@ test "a handle from before the emptying can't touch its number's next owner" {
   expect world.entities.living.values() == heirs
 }
 
-type Names { names: Column<Text> = Column.new() }
-
-Names is Columns, Clearable { may edit }
-
 test "emptying reaches the columns in nested records, tuples and private fields" {
-  var world = World.new((Names {}, Properties {}))
+  var world = World.new((Names.new(), Properties {}))
   (number, _) = world.create()
-  world.columns.0.names.insert(number, "toad")
+  world.columns.0.insert(number, "toad")
   world.columns.1.motion.insert_second(number, 2)
   expect world.clear() == 1
-  expect world.columns.0.names.is_empty()
+  expect world.columns.0.is_empty()
   expect_no_values(world.columns.1)
-}
-
-type Scores { scores: Map<Entity, Int> = Map() }
-
-Scores is Columns {
-  fn remove_values(edit self, entity: Entity) { _ = @scores.swap_remove(entity) }
 }
 
 test "a world that's never emptied doesn't need Clearable columns" {
@@ -124,4 +103,16 @@ test "a world that's never emptied doesn't need Clearable columns" {
   (number, handle) = world.create()
   world.columns.scores[number] = 1
   expect world.destroy(handle) and world.columns.scores.is_empty()
+}
+
+// Unlike Names, this record with a private field leaves out Clearable.
+type Titles { titles: Column<Text> = Column.new() }
+
+Titles is Columns { may edit }
+
+test "nor does it need them in a record with private fields" {
+  var world = World.new(Titles {})
+  (number, handle) = world.create()
+  world.columns.titles.insert(number, "sir")
+  expect world.destroy(handle) and world.columns.titles.is_empty()
 }

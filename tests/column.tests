@@ -1,5 +1,5 @@
 import columns { Column }
-import ./helpers { Model, Pick, cast, expect_holds }
+import ./helpers { Model, Pick, Ticket, cast, expect_holds }
 
 test "a removal leaves no hole" {
   var names = Column<Text>.new()
@@ -19,8 +19,6 @@ test "the packed values can be edited in one loop" {
   for edit age in ages.values() { age += 10 }
   expect ages.get(9) == 11 and ages.get(4) == 12
 }
-
-unique type Ticket { number: Int }
 
 test "a value that can't be copied goes in and comes out" {
   var tickets = Column<Ticket>.new()

@@ -1,14 +1,8 @@
 import columns { Entities, Entity, Handle, World, join, update, without }
-import ./world { Properties, create_numbers, world_of }
+import ./helpers { create_numbers, healthy_world, world_of }
+import ./properties { Properties }
 
 data Stop { at: Entity }
-
-// Its entities have health 5, 6, 7 and so on.
-fn healthy_world(count: Size) -> (World<Properties>, List<Handle>) {
-  var (world, handles) = world_of(count)
-  for number in 0..count { world.columns.health.insert(Entity(number), 5 + number) }
-  (world, handles)
-}
 
 test "a group's update still visits the entities whose destruction it requests" {
   var (world, handles) = world_of(4)

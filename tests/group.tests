@@ -1,6 +1,6 @@
 import columns { Group }
 import ./helpers {
-  Entries, Pick, cast, column_of, expect_group_holds, expect_holds, model_of, numbered,
+  Entries, Pick, Ticket, cast, column_of, expect_group_holds, expect_holds, model_of, numbered,
 }
 
 test "binding brings the shared entities to the front of both columns" {
@@ -22,8 +22,6 @@ test "an entity is in the front section only while it has both values" {
   expect group.remove_first(2) == "bee"
   expect group.entities().is_empty() and group.second.get(2) == 40
 }
-
-unique type Ticket { number: Int }
 
 test "a group holds values that can't be copied, and a stored none completes a pair" {
   var group = Group<Ticket, Int?>.new()

@@ -1,6 +1,6 @@
 import columns { Entity, Filter, Group, having, update, without }
 import ./helpers {
-  Entries, Pick, cast, column_of, expect_group_holds, model_of, numbered, plain_matches,
+  Entries, Pick, Stop, cast, column_of, expect_group_holds, model_of, numbered, plain_matches,
 }
 
 fn visited(group: Group<Int, Int>, filter: Filter) -> List<Entity> {
@@ -27,8 +27,6 @@ test "one of a group's columns can be updated where the other has no value" {
 
   expect group.entities() == [2] and group.first.values() == [2, 0]
 }
-
-data Stop {}
 
 test "a group is in order after a visitor or a change fails" {
   var group = Group.bind(numbered([1, 2, 3]), numbered([1, 2, 3]))

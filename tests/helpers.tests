@@ -1,4 +1,12 @@
-import columns { Column, Entity, Group }
+// Whatever more than one file of tests uses, apart from the plain version in plain.tests.
+import columns { Clearable, Column, Columns, Entity, Group, Handle, World }
+import ./properties { Properties }
+
+// A failure for a visitor to stop its join with.
+pub data Stop {}
+
+// A value that can't be copied.
+pub unique type Ticket { pub number: Int }
 
 // Generated steps choose among a few entities, so that they often name the same one. Whichever
 // comes first, some are strays. The others are on both sides of the edge of the window that 0 gets,
@@ -55,3 +63,46 @@ pub fn expect_group_holds(group: Group<u8, u8>, first: Model, second: Model) {
   expect group.second.entities()[..both.size] == group.entities()
   expect cast.filter(entity => group.has(entity)) == both
 }
+
+// Returns a world of the entities from 0 up, and their handles.
+pub fn world_of(count: Size) -> (World<Properties>, List<Handle>) {
+  var world = World.new(Properties {})
+  handles = List.filled_by(count, _ => world.create().1)
+  (world, handles)
+}
+
+pub fn create_numbers(edit world: World<Properties>, count: Size) -> List<Entity> {
+  List.filled_by(count, _ => world.create().0)
+}
+
+// Like world_of, and the entities have health 5, 6, 7 and so on.
+pub fn healthy_world(count: Size) -> (World<Properties>, List<Handle>) {
+  var (world, handles) = world_of(count)
+  for number in 0..count { world.columns.health.insert(Entity(number), 5 + number) }
+  (world, handles)
+}
+
+pub fn expect_no_values(properties: Properties) {
+  expect properties.health.is_empty() and properties.frozen.is_empty()
+  expect properties.motion.first.is_empty() and properties.motion.second.is_empty()
+  expect properties.motion.entities().is_empty()
+}
+
+// A record whose column is in a private field.
+pub type Names { names: Column<Text> = Column.new() }
+
+pub Names is Columns, Clearable { may edit }
+
+pub fn Names.new() -> Names { Names {} }
+pub fn Names.insert(edit self, entity: Entity, name: Str) { _ = @names.insert(entity, name) }
+pub fn Names.is_empty(self) -> Bool { @names.is_empty() }
+
+// A type that removes values by its own code, and isn't Clearable.
+pub type Scores { pub scores: Map<Entity, Int> = Map() }
+
+pub Scores is Columns {
+  fn remove_values(edit self, entity: Entity) { _ = @scores.swap_remove(entity) }
+}
+
+// This has the name of the package's own check, which mustn't clash with it or call it.
+pub fn Scores.has_values(self) -> Bool { not @scores.is_empty() }

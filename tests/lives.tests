@@ -5,9 +5,8 @@ import columns {
   update2, update3,
 }
 import random
+import ./helpers { Stop }
 import ./plain { PlainColumn, PlainWorld, plain_join }
-
-data Stop {}
 
 data Properties {
   a: Column<Int> = Column.new(),

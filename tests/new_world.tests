@@ -1,9 +1,9 @@
-import columns { Column, Columns, Entity, World }
+import columns { Columns, Entity, World }
 import runtime
 import sim
 import tasks
-import ./helpers { Pick, cast }
-import ./world { Properties }
+import ./helpers { Names, Pick, Scores, cast }
+import ./properties { Properties }
 
 // Whether making a world from these columns stops the program, and says that they have to be empty.
 fn is_refused<C: Columns + Copy>(columns: C) -> Bool {
@@ -38,26 +38,13 @@ test "nor is it made if the value is in a nested record" {
   expect is_refused(nested)
 }
 
-type Names { names: Column<Text> = Column.new() }
-
-Names is Columns { may edit }
-
-// It removes values by its own code, and has a method with the name of the package's check.
-type Scores { scores: Map<Entity, Int> = Map() }
-
-fn Scores.has_values(self) -> Bool { not @scores.is_empty() }
-
-Scores is Columns {
-  fn remove_values(edit self, entity: Entity) { _ = @scores.swap_remove(entity) }
-}
-
 type Place = health | frozen | position | speed | name
 
 test "a world is made just when no column has a value, wherever that is" (
   stored: (Place, Pick)?,
   removed: List<(Place, Pick)>,
 ) {
-  var mixed = (Scores {}, (Nested {}, Names {}))
+  var mixed = (Scores {}, (Nested {}, Names.new()))
   expect not mixed.0.has_values()
   for (place, pick) in removed { store(edit mixed.1, place, cast[pick]) }
   for (_, pick) in removed { Columns.remove_values(edit mixed, cast[pick]) }
@@ -71,6 +58,6 @@ fn store(edit parts: (Nested, Names), place: Place, entity: Entity) {
     :frozen => _ = parts.0.inner.frozen.insert(entity, ())
     :position => _ = parts.0.inner.motion.insert_first(entity, 1)
     :speed => _ = parts.0.inner.motion.insert_second(entity, 1)
-    :name => _ = parts.1.names.insert(entity, "toad")
+    :name => parts.1.insert(entity, "toad")
   }
 }

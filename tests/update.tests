@@ -1,5 +1,7 @@
 import columns { Entity, having, update, update2, update3, without }
-import ./helpers { Entries, Pick, cast, column_of, expect_holds, model_of, numbered, plain_matches }
+import ./helpers {
+  Entries, Pick, Stop, cast, column_of, expect_holds, model_of, numbered, plain_matches,
+}
 
 test "an entity is still visited after its removal has been requested" {
   var column = numbered([1, 2, 3, 4]), visited = List<Entity>()
@@ -34,7 +36,6 @@ test "a removal can be from one column or from both" {
   expect first.entities() == [2] and second.entities() == [1]
 }
 
-data Stop {}
 data Other {}
 
 test "a join that fails keeps the edits and removals that came before" {

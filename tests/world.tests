@@ -1,21 +1,6 @@
-import columns { Column, Entity, Group, Handle, World, having, join, join2, without }
-
-pub data Properties {
-  health: Column<Int> = Column.new(),
-  frozen: Column<()> = Column.new(),
-  motion: Group<Int, Int> = Group.new(),
-}
-
-// Returns a world of the entities from 0 up, and their handles.
-pub fn world_of(count: Size) -> (World<Properties>, List<Handle>) {
-  var world = World.new(Properties {})
-  handles = List.filled_by(count, _ => world.create().1)
-  (world, handles)
-}
-
-pub fn create_numbers(edit world: World<Properties>, count: Size) -> List<Entity> {
-  List.filled_by(count, _ => world.create().0)
-}
+import columns { Column, Entity, Handle, World, having, join, join2, without }
+import ./helpers { create_numbers, expect_no_values, healthy_world, world_of }
+import ./properties { Properties }
 
 test "a new entity gets the most recently freed number, or else the lowest unused one" {
   var (world, handles) = world_of(4)
@@ -33,15 +18,12 @@ test "a new entity gets the most recently freed number, or else the lowest unuse
 
 test "a number's next owner gets no values, and the old handle can't touch it" {
   var (world, handles) = world_of(1)
-  world.columns.health.insert(0, 1)
-  world.columns.frozen.insert(0, ())
-  world.columns.motion.insert(0, 2, 3)
+  world.columns.give_all(0)
   expect world.destroy(handles[0])
 
   (number, heir) = world.create()
   expect number == 0
-  expect world.columns.health.is_empty() and world.columns.frozen.is_empty()
-  expect world.columns.motion.first.is_empty() and world.columns.motion.second.is_empty()
+  expect_no_values(world.columns)
 
   world.columns.health.insert(0, 7)
   expect world.entities.number_of(handles[0]) is none
@@ -87,8 +69,7 @@ test "the living can filter a join, and drive it if they're the fewest" {
 }
 
 test "a join under a plain short name walks a copy, so its visitor can destroy" {
-  var (world, handles) = world_of(4)
-  for number in 0..4 { world.columns.health.insert(Entity(number), 5) }
+  var (world, handles) = healthy_world(4)
   health = world.columns.health
   var visited = List<Entity>()
   join(health, (entity, _) => {
@@ -123,8 +104,7 @@ test "destroying reaches the columns in nested records and tuples" {
 }
 
 test "a world that's replaced by its copy knows just what the copy did" {
-  var (world, handles) = world_of(3)
-  for number in 0..3 { world.columns.health.insert(Entity(number), 5 + number) }
+  var (world, handles) = healthy_world(3)
   checkpoint = copy world
   world.destroy(handles[1])
   (number, heir) = world.create()

@@ -1,14 +1,13 @@
 import columns { Entity, World }
 import sim
-import ./world { Properties, world_of }
+import ./helpers { world_of }
+import ./properties { Properties }
 
 // Creates entities that have every property, and then destroys them all.
 fn live_and_die(edit world: World<Properties>, count: Entity) {
   for _ in 0..count {
     (number, _) = world.create()
-    world.columns.health.insert(number, 1)
-    world.columns.frozen.insert(number, ())
-    world.columns.motion.insert(number, 2, 3)
+    world.columns.give_all(number)
   }
 
   for number in 0..count {
