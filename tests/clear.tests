@@ -74,6 +74,36 @@ test "emptying a world leaves its copy alone" {
   expect create_numbers(edit other, 1) == [3] and create_numbers(edit world, 1) == [0]
 }
 
+test "a snapshot from before the emptying knows the old entities, and not the new" {
+  var (world, handles) = world_of(2)
+  snapshot = world.entities.snapshot()
+  world.clear()
+  (number, heir) = world.create()
+  handles.push(heir)
+
+  expect number == 0
+  expect handles.map(handle => snapshot.number_of(handle)) == [0, 1, none]
+  expect not snapshot.is_alive(heir)
+  expect handles.map(handle => world.entities.is_alive(handle)) == [false, false, true]
+}
+
+// Empties the world at entity 0, and returns the entities that the join visited.
+fn empty_during_join(edit world: World<Properties>, health: Column<Int>) -> List<Entity> {
+  var visited = List<Entity>()
+  join(health, (entity, _) => {
+    visited.push(entity)
+    if entity == 0 { world.clear() }
+  })
+
+  visited
+}
+
+test "a helper that's passed a world and its column walks a copy, so its visitor can empty it" {
+  var (world, _) = healthy_world(3)
+  expect empty_during_join(edit world, world.columns.health) == [0, 1, 2]
+  expect world.entities.living.is_empty() and world.columns.health.is_empty()
+}
+
 test "a handle from before the emptying can't touch its number's next owner" {
   var (world, handles) = world_of(2)
   world.destroy(handles[0])

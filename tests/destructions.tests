@@ -92,6 +92,19 @@ test "an inner join's requests wait for the outer one" {
   expect create_numbers(edit world, 3) == [2, 1, 0]
 }
 
+test "a request waits for the wrapper to end, and not just for its own join" {
+  var (world, handles) = healthy_world(3)
+  var visited = List<Entity>()
+  world.with_destructions((edit properties, _, edit destructions) => {
+    join(properties.health, (_, _) => destructions.request(handles[0]))
+    join(properties.health, (entity, _) => visited.push(entity))
+  })
+
+  expect visited == [0, 1, 2]
+  expect world.columns.health.entities() == [2, 1] and world.columns.health.values() == [7, 6]
+  expect create_numbers(edit world, 1) == [0]
+}
+
 test "a join's removals come before its destructions" {
   var (world, handles) = healthy_world(5)
   world.with_destructions((edit properties, _, edit destructions) => {

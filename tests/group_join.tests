@@ -16,6 +16,18 @@ test "the front section drives a group's join, unless a required column is small
   expect visited(group, having(numbered([3, 8, 1]))) == [3, 1]
 }
 
+test "a group's update makes all of its first column's removals before its second's" {
+  var group = Group.bind(numbered([0, 1, 2, 3]), numbered([0, 1, 2, 3]))
+  group.update((entity, _, _, edit removals) => {
+    if entity != 0 { return }
+    removals.second.request(0)
+    removals.first.request(1)
+  })
+
+  expect group.entities() == [2, 3]
+  expect group.first.entities() == [2, 3, 0] and group.second.entities() == [2, 3, 1]
+}
+
 test "one of a group's columns can be updated where the other has no value" {
   var group = Group.bind(numbered([1, 2, 3]), numbered([1, 2]))
   group.edit_columns((edit first, second) => {

@@ -45,6 +45,12 @@ test "nothing matches an empty column, or one that's both required and excluded"
   expect visited(full, full, full, without(full)).is_empty()
 }
 
+test "a filter can be asked about an entity directly" {
+  filter = having(numbered([1, 2])).without(numbered([2, 3]))
+  expect List.filled_by(4, n => filter.allows(Entity(n))) == [false, true, false, false]
+  expect Filter.new().allows(4_294_967_295)
+}
+
 data Found { entity: Entity }
 
 test "a join stops at its visitor's first failure" {

@@ -38,6 +38,13 @@ test "nor is it made if the value is in a nested record" {
   expect is_refused(nested)
 }
 
+test "a type that removes values by its own code isn't checked" {
+  var world = World.new(Scores { scores: Map.of_pairs([(Entity(0), 7)]) })
+  (number, handle) = world.create()
+  expect number == 0 and world.columns.scores.get(number) == 7
+  expect world.destroy(handle) and world.columns.scores.is_empty()
+}
+
 type Place = health | frozen | position | speed | name
 
 test "a world is made just when no column has a value, wherever that is" (

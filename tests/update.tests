@@ -25,6 +25,30 @@ test "removals go in the order first requested" {
   expect visits == 6 and column.entities() == [4, 5, 2]
 }
 
+test "each column's removals go in the order first requested for that column" {
+  var a = numbered([0, 1, 2, 3, 4]), b = copy a, c = copy a, visits = 0
+  update3(edit a, edit b, edit c, (_, _, _, _, edit removals) => {
+    visits += 1
+    removals.third.request(1)
+    removals.request(0)
+    removals.third.request(1)
+  })
+
+  expect visits == 5
+  expect a.entities() == [4, 1, 2, 3] and b.entities() == [4, 1, 2, 3] and c.entities() == [3, 4, 2]
+}
+
+// Requests are remembered in blocks of 64 numbers.
+test "requests are told apart at a block's edge, and at both ends of the numbers" {
+  var column = numbered([0, 63, 64, 4_294_967_232, 4_294_967_295, 1]), visits = 0
+  update(edit column, (_, _, edit removals) => {
+    visits += 1
+    for doomed in [64, 4_294_967_295, 0] { removals.request(Entity(doomed)) }
+  })
+
+  expect visits == 6 and column.entities() == [4_294_967_232, 63, 1]
+}
+
 test "a removal can be from one column or from both" {
   var first = numbered([1, 2, 3]), second = numbered([3, 2, 1])
   update2(edit first, edit second, (entity, _, _, edit removals) => match entity {
