@@ -1,7 +1,7 @@
 import random
 import ./block { all_of }
 import ./entity_set { EntitySet }
-import ../tests/helpers { cast }
+import ../tests/helpers { DistinctNumbering, Numbering, cast }
 
 fn table_of(entities: [Entity]) -> PlaceTable {
   var places = PlaceTable.new()
@@ -101,20 +101,7 @@ test "the shots get the slots, when each ship is added with seven of them" {
   expect table_of(entities).strays.size < entities.size / 4
 }
 
-// Ways of choosing numbers that keep missing the window.
-type Numbering = up | down | strided | scattered | two_ranges | bursts | widening_gaps
-
-fn Numbering.entity(self, n: Size) -> Entity {
-  Entity.wrap(match self {
-    :up => n
-    :down => -1 - n
-    :strided => n * 1000
-    :scattered => n * 2_654_435_761
-    :two_ranges => (n % 2) * (1 << 31) + n / 2
-    :bursts => (n / 100) * 1_000_000 + n % 100
-    :widening_gaps => n + n * n / 64
-  })
-}
+fn each_numbering() -> DistinctNumbering { each(Numbering.all.filter_map(DistinctNumbering.of)) }
 
 // A table and its list, with a count of the work that changing it has caused.
 type Meter {
@@ -161,7 +148,7 @@ fn Meter.expect_constant_work(self, inserts: Size) {
 
 test "an insert's share of the rebuilds is constant while a column grows, or replaces its entities" {
   set_time_limit(120s)
-  numbering = each(Numbering.all)
+  numbering = each_numbering()
   size = each(5, 300, 10_000, 100_000)
   var meter = Meter {}
   for n in 0..100_000 {
@@ -174,7 +161,7 @@ test "an insert's share of the rebuilds is constant while a column grows, or rep
 
 test "a column that hovers where its slots widen isn't rebuilt at each crossing" {
   set_time_limit(120s)
-  numbering = each(Numbering.all)
+  numbering = each_numbering()
   var meter = Meter {}
   for n in 0..150_000 {
     if meter.entities.size == 65_537 {
@@ -189,7 +176,7 @@ test "a column that hovers where its slots widen isn't rebuilt at each crossing"
 
 test "a removal's share of the rebuilds is constant while a column shrinks, with an insert now and then" {
   set_time_limit(120s)
-  numbering = each(Numbering.all)
+  numbering = each_numbering()
   var meter = Meter {}, rng = random.new(0)
   for n in 0..20_000 { meter.add(numbering.entity(n)) }
   for n in 20_000..25_000 {
@@ -210,7 +197,12 @@ fn remove(edit set: EntitySet, entity: Entity) {
 }
 
 // A lookup of a stray is several times slower, so their share says how fast a join is.
-fn expect_slots_follow(numbering: Numbering, loading: Loading, unloading: Unloading, seed: u32) {
+fn expect_slots_follow(
+  numbering: DistinctNumbering,
+  loading: Loading,
+  unloading: Unloading,
+  seed: u32,
+) {
   var rng = random.new(seed)
   (count, stride) = (500 + rng.below(1500), 1 + rng.below(20))
   next = List.filled_by(count, n => Entity(3_000_000_000 + n * stride))
@@ -239,7 +231,7 @@ fn expect_slots_follow(numbering: Numbering, loading: Loading, unloading: Unload
 }
 
 test "a level's entities get slots, however and whenever the last level was unloaded" (
-  numbering: Numbering,
+  numbering: DistinctNumbering,
   loading: Loading,
   unloading: Unloading,
   seed: u32,

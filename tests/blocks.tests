@@ -2,17 +2,7 @@
 // fail.
 import columns { Column, Entity, Filter, Group, join, join2, join3, update, update2, update3 }
 import random
-
-table Join     | columns: Size | edits: Bool {
-  join         | 1             | false
-  join2        | 2             | false
-  join3        | 3             | false
-  group_join   | 2             | false
-  update       | 1             | true
-  update2      | 2             | true
-  update3      | 3             | true
-  group_update | 2             | true
-}
+import ./helpers { Join }
 
 // The percentage of the entities that a filter requires, and that it excludes. Each sends a join
 // down another path: a smaller column drives it, and a rare excluded one is struck out and leaves
@@ -42,14 +32,14 @@ fn Visits.add(edit self, entity: Entity, values: [Int]) {
 fn doomed(entity: Entity, column: Int) -> Entity { entity -% entity % 8 +% Entity(column) }
 
 // Runs a join. An update's visitor negates each value.
-fn Join.run(
-  self,
+fn run(
+  kind: Join,
   edit columns: [Column<Int>],
   edit group: Group<Int, Int>,
   filter: Filter,
   edit visits: Visits,
 ) {
-  match self {
+  match kind {
     :join => join(columns[0], filter, (entity, a) => visits.add(entity, [a]))
     :join2 => join2(columns[0], columns[1], filter, (entity, a, b) => visits.add(entity, [a, b]))
     :join3 => join3(columns[0], columns[1], columns[2], filter, (entity, a, b, c) => {
@@ -155,7 +145,7 @@ fn Trial.compare(self) -> ignorable Size {
   })
 
   var visits = Visits { limit: @limit }, stopped_at: Entity? = none
-  @join.run(edit columns, edit group, filter, edit visits) catch stop { stopped_at = stop.entity }
+  run(@join, edit columns, edit group, filter, edit visits) catch stop { stopped_at = stop.entity }
 
   visited = matches.first_items(@limit else matches.size)
   expect visits.rows == visited.map(entity => (entity, models.map(model => model[entity])))

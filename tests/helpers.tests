@@ -8,6 +8,50 @@ pub data Stop {}
 // A value that can't be copied.
 pub unique type Ticket { pub number: Int }
 
+// The eight joins, with the number of columns whose values each one gives its visitor.
+pub table Join | columns: Size | edits: Bool {
+  join         | 1             | false
+  join2        | 2             | false
+  join3        | 3             | false
+  group_join   | 2             | false
+  update       | 1             | true
+  update2      | 2             | true
+  update3      | 3             | true
+  group_update | 2             | true
+}
+
+// Ways of choosing entity numbers, most of which keep missing an index's window.
+pub type Numbering =
+  | up
+  | down
+  | hundred_apart
+  | thousand_apart
+  | two_ranges
+  | two_far_ranges
+  | scattered
+  | bursts
+  | widening_gaps
+  | same_low_bits
+
+// The last one starts again after 1,024 entities, so it won't do where each has to be new.
+pub type DistinctNumbering = Numbering where it is not :same_low_bits
+
+// Returns the number of the entity that comes after n others.
+pub fn Numbering.entity(self, n: Size) -> Entity {
+  Entity.wrap(match self {
+    :up => n
+    :down => -1 - n
+    :hundred_apart => n * 100
+    :thousand_apart => n * 1000
+    :two_ranges => (n % 2) * (1 << 24) + n / 2
+    :two_far_ranges => (n % 2) * (1 << 31) + n / 2
+    :scattered => n * 2_654_435_761
+    :bursts => (n / 100) * 1_000_000 + n % 100
+    :widening_gaps => n + n * n / 64
+    :same_low_bits => n << 22
+  })
+}
+
 // Generated steps choose among a few entities, so that they often name the same one. Whichever
 // comes first, some are strays. The others are on both sides of the edge of the window that 0 gets,
 // and of the one that the largest entity gets. sparse/place_table.tests checks that they still are.

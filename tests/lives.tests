@@ -5,17 +5,16 @@ import columns {
   update2, update3,
 }
 import random
-import ./helpers { Stop }
+import ./helpers { Join, Stop }
 import ./plain { PlainColumn, PlainWorld, plain_join }
 
-data Properties {
+// These match the plain world's columns.
+data Parts {
   a: Column<Int> = Column.new(),
   b: Column<Int> = Column.new(),
   c: Column<Int> = Column.new(),
   group: Group<Int, Int> = Group.new(),
 }
-
-type Joined = one | two | three | group
 
 // The plain world, with the real one's handle for each id.
 type Shadow {
@@ -35,16 +34,16 @@ fn Shadow.note_creation(edit self, created: (Entity, Handle)) -> ignorable Entit
   number
 }
 
-fn Shadow.give_values(edit self, edit properties: Properties, entity: Entity) {
+fn Shadow.give_values(edit self, edit parts: Parts, entity: Entity) {
   for at in 0..5 {
     if @rng.chance(0.2) { continue }
     value = @rng.below(1_000_000)
     replaced = match at {
-      0 => properties.a.insert(entity, value)
-      1 => properties.b.insert(entity, value)
-      2 => properties.c.insert(entity, value)
-      3 => properties.group.insert_first(entity, value)
-      else => properties.group.insert_second(entity, value)
+      0 => parts.a.insert(entity, value)
+      1 => parts.b.insert(entity, value)
+      2 => parts.c.insert(entity, value)
+      3 => parts.group.insert_first(entity, value)
+      else => parts.group.insert_second(entity, value)
     }
 
     expect replaced is none
@@ -75,49 +74,36 @@ fn Shadow.visit(
   if @has_failed { fail Stop {} }
 }
 
-fn read_join(properties: Properties, joined: Joined, visit: fn(Entity) fails Stop) {
-  match joined {
-    :one => join(properties.a, (entity, _) => visit(entity))
-    :two => join2(properties.a, properties.b, (entity, _, _) => visit(entity))
-    :three => join3(properties.a, properties.b, properties.c, (entity, _, _, _) => visit(entity))
-    :group => properties.group.join((entity, _, _) => visit(entity))
+fn run(kind: Join, edit parts: Parts, visit: fn(Entity) fails Stop) {
+  match kind {
+    :join => join(parts.a, (entity, _) => visit(entity))
+    :join2 => join2(parts.a, parts.b, (entity, _, _) => visit(entity))
+    :join3 => join3(parts.a, parts.b, parts.c, (entity, _, _, _) => visit(entity))
+    :group_join => parts.group.join((entity, _, _) => visit(entity))
+    :update => update(edit parts.a, (entity, _, _) => visit(entity))
+    :update2 => update2(edit parts.a, edit parts.b, (entity, _, _, _) => visit(entity))
+    :update3 =>
+      update3(edit parts.a, edit parts.b, edit parts.c, (entity, _, _, _, _) => visit(entity))
+    :group_update => parts.group.update((entity, _, _, _) => visit(entity))
   }
 }
 
-fn edit_join(edit properties: Properties, joined: Joined, visit: fn(Entity) fails Stop) {
-  match joined {
-    :one => update(edit properties.a, (entity, _, _) => visit(entity))
-    :two => update2(edit properties.a, edit properties.b, (entity, _, _, _) => visit(entity))
-    :three => update3(
-      edit properties.a,
-      edit properties.b,
-      edit properties.c,
-      (entity, _, _, _, _) => visit(entity),
-    )
-    :group => properties.group.update((entity, _, _, _) => visit(entity))
-  }
-}
-
-fn Shadow.matches(self, joined: Joined) -> List<Entity> {
+fn Shadow.matches(self, kind: Join) -> List<Entity> {
   [a, b, c] = @plain.columns
-  match joined {
-    :one => a.entities
-    :two => plain_join([a.entities, b.entities], [])
-    :three => plain_join([a.entities, b.entities, c.entities], [])
-    :group => @plain.group.front()
+  match kind {
+    :join | :update => a.entities
+    :join2 | :update2 => plain_join([a.entities, b.entities], [])
+    :join3 | :update3 => plain_join([a.entities, b.entities, c.entities], [])
+    :group_join | :group_update => @plain.group.front()
   }
 }
 
-fn Shadow.run_join(edit self, edit world: World<Properties>, joined: Joined, edits: Bool) {
+fn Shadow.run_join(edit self, edit world: World<Parts>, kind: Join) {
   (@visited, @requested, @has_failed) = ([], [], false)
-  matches = @matches(joined)
+  matches = @matches(kind)
   var has_failed = false
-  world.with_destructions((edit properties, edit entities, edit destructions) => {
-    if edits {
-      edit_join(edit properties, joined, entity => @visit(entity, edit entities, edit destructions))
-    } else {
-      read_join(properties, joined, entity => @visit(entity, edit entities, edit destructions))
-    }
+  world.with_destructions((edit parts, edit entities, edit destructions) => {
+    run(kind, edit parts, entity => @visit(entity, edit entities, edit destructions))
   }) catch _ {
     has_failed = true
   }
@@ -131,7 +117,7 @@ fn expect_same(column: Column<Int>, plain: PlainColumn) {
   expect column.entities() == plain.entities and column.values() == plain.values
 }
 
-fn Shadow.expect_agrees(self, world: World<Properties>) {
+fn Shadow.expect_agrees(self, world: World<Parts>) {
   expect world.entities.living.entities() == @plain.living.entities
   expect world.entities.living.values() == @plain.living.values.map(id => @handles[id])
   for id, handle in @handles {
@@ -148,7 +134,7 @@ fn Shadow.expect_agrees(self, world: World<Properties>) {
   expect world.columns.group.entities() == @plain.group.front()
 }
 
-fn Shadow.play_level(edit self, edit world: World<Properties>) {
+fn Shadow.play_level(edit self, edit world: World<Parts>) {
   births = [1, 5, 30][@rng.below(3)]
   for _ in 0..8 {
     for _ in 0..births {
@@ -160,8 +146,8 @@ fn Shadow.play_level(edit self, edit world: World<Properties>) {
       }
     }
 
-    (joined, edits) = (Joined.all[@rng.below(4)], @rng.chance(0.5))
-    @run_join(edit world, joined, edits)
+    kind = Join.all[@rng.below(Join.all.size)]
+    @run_join(edit world, kind)
     @expect_agrees(world)
 
     // A copy carries on, whatever becomes of the original.
@@ -174,7 +160,7 @@ fn Shadow.play_level(edit self, edit world: World<Properties>) {
 }
 
 test "a world gives the plain version's answers, in its order" (seed: u32) {
-  var world = World.new(Properties {}), shadow = Shadow { rng: random.new(seed) }
+  var world = World.new(Parts {}), shadow = Shadow { rng: random.new(seed) }
   for _ in 0..2 {
     shadow.play_level(edit world)
 

@@ -1,27 +1,15 @@
-// Runs random worlds of up to a few hundred entities beside the plain version, and compares every
+// Runs random columns of up to a few hundred entities beside the plain version, and compares every
 // answer and every order. The other generated tests have too few entities to fill an index.
 import columns { Column, Entity, Filter, Group, join, join2, join3, update2 }
 import random
+import ./helpers { Numbering }
 import ./plain { PlainColumn, PlainGroup, plain_join }
-
-// How a world's entity numbers are spread.
-type Spread = from_zero | from_the_top | strided | same_low_bits | two_ranges | scattered
-
-fn Spread.entity(self, n: Size) -> Entity {
-  Entity.wrap(match self {
-    :from_zero => n
-    :from_the_top => -1 - n
-    :strided => n * 100
-    :same_low_bits => n << 22
-    :two_ranges => (n % 2) * (1 << 24) + n / 2
-    :scattered => n * 2_654_435_761
-  })
-}
 
 // Columns 0 and 1 are the group's, and these three are on their own.
 const loose = 3
 
-type World {
+// The real columns, beside the plain ones that go through the same changes.
+type Twins {
   rng: random.Rng,
   // For each column, the chance that an entity has a value there.
   shares: List<F64>,
@@ -31,7 +19,7 @@ type World {
   plain_columns: List<PlainColumn> = List.filled(loose, PlainColumn {}),
 }
 
-fn World.column(self, at: Int) -> read Column<Int> {
+fn Twins.column(self, at: Int) -> read Column<Int> {
   match at {
     0 => @group.first
     1 => @group.second
@@ -39,11 +27,11 @@ fn World.column(self, at: Int) -> read Column<Int> {
   }
 }
 
-fn World.plain(self, at: Int) -> read PlainColumn {
+fn Twins.plain(self, at: Int) -> read PlainColumn {
   if at < 2 { @plain_group.columns[at] } else { @plain_columns[at - 2] }
 }
 
-fn World.insert(edit self, at: Int, entity: Entity) {
+fn Twins.insert(edit self, at: Int, entity: Entity) {
   value = @rng.below(1_000_000)
   match at {
     0 => expect @group.insert_first(entity, value) == @plain_group.insert(0, entity, value)
@@ -54,7 +42,7 @@ fn World.insert(edit self, at: Int, entity: Entity) {
   }
 }
 
-fn World.remove(edit self, at: Int, entity: Entity) {
+fn Twins.remove(edit self, at: Int, entity: Entity) {
   match at {
     0 => expect @group.remove_first(entity) == @plain_group.remove(0, entity)
     1 => expect @group.remove_second(entity) == @plain_group.remove(1, entity)
@@ -63,7 +51,7 @@ fn World.remove(edit self, at: Int, entity: Entity) {
 }
 
 // Gives an entity a new mix of properties, or now and then removes it from the whole group.
-fn World.change(edit self, entity: Entity) {
+fn Twins.change(edit self, entity: Entity) {
   for at in 0..2 + loose {
     if @rng.chance(@shares[at]) { @insert(at, entity) } else { @remove(at, entity) }
   }
@@ -75,7 +63,7 @@ fn World.change(edit self, entity: Entity) {
 }
 
 // Takes a few values out of the group's lent columns, or puts them in.
-fn World.lend(edit self, entities: [Entity]) {
+fn Twins.lend(edit self, entities: [Entity]) {
   var lent = @plain_group.columns
   @group.edit_columns((edit first, edit second) => {
     for entity in entities {
@@ -92,7 +80,7 @@ fn World.lend(edit self, entities: [Entity]) {
 }
 
 // Updates the group and two other columns, with removals.
-fn World.update(edit self) {
+fn Twins.update(edit self) {
   var visited = List<Entity>()
   @group.update(Filter.new().without(@columns[0]), (entity, edit x, y, edit removals) => {
     visited.push(entity)
@@ -122,11 +110,11 @@ fn World.update(edit self) {
   }
 }
 
-fn World.value(self, at: Int, entity: Entity) -> Int {
+fn Twins.value(self, at: Int, entity: Entity) -> Int {
   @plain(at).get(entity) else panic("the plain column has the entity")
 }
 
-fn World.expect_same_columns(self, entities: [Entity]) {
+fn Twins.expect_same_columns(self, entities: [Entity]) {
   expect @group.entities() == @plain_group.front()
   for at in 0..2 + loose {
     expect @column(at).entities() == @plain(at).entities
@@ -136,7 +124,7 @@ fn World.expect_same_columns(self, entities: [Entity]) {
 }
 
 // Compares a join of some columns, or of the group if there are none.
-fn World.expect_same_join(self, joined: [Int], required: [Int], excluded: [Int]) {
+fn Twins.expect_same_join(self, joined: [Int], required: [Int], excluded: [Int]) {
   var filter = Filter.new()
   for at in required { filter = filter.having(@column(at)) }
   for at in excluded { filter = filter.without(@column(at)) }
@@ -168,31 +156,31 @@ fn pick_columns(edit rng: random.Rng, count: Size) -> List<Int> {
   List.filled_by(count, _ => rng.below(2 + loose))
 }
 
-fn compare_worlds(seed: u32, spread: Spread, size: Size) {
+fn compare(seed: u32, numbering: Numbering, size: Size) {
   var rng = random.stream(seed, 0)
   shares = List.filled_by(2 + loose, _ => [0.03, 0.1, 0.5, 0.8, 0.97, 1.0][rng.below(6)])
-  var world = World { rng: random.stream(seed, 1), shares }
-  for n in 0..size { world.change(spread.entity(n)) }
+  var twins = Twins { rng: random.stream(seed, 1), shares }
+  for n in 0..size { twins.change(numbering.entity(n)) }
 
   for round in 1..=3 {
     // Each round reaches some numbers that are new.
-    entities = List.filled_by(size / 4, _ => spread.entity(rng.below(size + round * size / 4)))
-    for entity in entities { world.change(entity) }
-    world.update()
-    world.lend(entities.first_items(rng.below(3)))
-    world.expect_same_columns(entities)
+    entities = List.filled_by(size / 4, _ => numbering.entity(rng.below(size + round * size / 4)))
+    for entity in entities { twins.change(entity) }
+    twins.update()
+    twins.lend(entities.first_items(rng.below(3)))
+    twins.expect_same_columns(entities)
     for count in 0..=3 {
       joined = pick_columns(edit rng, count)
       required = pick_columns(edit rng, rng.below(5) / 2)
-      world.expect_same_join(joined, required, pick_columns(edit rng, rng.below(3)))
+      twins.expect_same_join(joined, required, pick_columns(edit rng, rng.below(3)))
     }
   }
 }
 
-test "a random world agrees with the plain version" (seed: u32, spread: Spread, size: u8) {
-  compare_worlds(seed, spread, size)
+test "random columns agree with the plain version" (seed: u32, numbering: Numbering, size: u8) {
+  compare(seed, numbering, size)
 }
 
-test "a larger world agrees with the plain version, however its numbers are spread" {
-  compare_worlds(u32(each(0..3)), each(Spread.all), 500)
+test "larger columns agree with the plain version, however their numbers are spread" {
+  compare(u32(each(0..3)), each(Numbering.all), 500)
 }

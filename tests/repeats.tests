@@ -1,8 +1,8 @@
 import columns { Column, Entity, Group, Removals2, Removals3, update, update2, update3 }
 import sim
-import ./helpers { Pick, cast, numbered }
+import ./helpers { Join, Pick, cast, numbered }
 
-type Updated = one | two | three | group
+type Update = Join where it.edits
 
 // A request is for one of the update's columns, or for all of them.
 type Target = first | second | all
@@ -26,19 +26,20 @@ fn request3(edit removals: Removals3, target: Target, entity: Entity) {
 
 // Runs an update whose visitor calls `ask`. Returns the memory that it took, and the columns'
 // orders.
-fn outcome(updated: Updated, ask: fn(Entity, fn(Target, Entity))) -> (Int, List<List<Entity>>) {
+fn outcome(kind: Update, ask: fn(Entity, fn(Target, Entity))) -> (Int, List<List<Entity>>) {
   var a = numbered(cast), b = copy a, c = copy a, group = Group.bind(a, b)
-  allocated = sim.bytes_allocated(() => match updated {
-    :one => update(edit a, (at, _, edit removals) => ask(at, (_, it) => removals.request(it)))
-    :two => update2(edit a, edit b, (at, _, _, edit removals) => {
+  allocated = sim.bytes_allocated(() => match kind {
+    :update => update(edit a, (at, _, edit removals) => ask(at, (_, it) => removals.request(it)))
+    :update2 => update2(edit a, edit b, (at, _, _, edit removals) => {
       ask(at, (target, entity) => request2(edit removals, target, entity))
     })
-    :three => update3(edit a, edit b, edit c, (at, _, _, _, edit removals) => {
+    :update3 => update3(edit a, edit b, edit c, (at, _, _, _, edit removals) => {
       ask(at, (target, entity) => request3(edit removals, target, entity))
     })
-    :group => group.update((at, _, _, edit removals) => {
+    :group_update => group.update((at, _, _, edit removals) => {
       ask(at, (target, entity) => request2(edit removals, target, entity))
     })
+    :join | :join2 | :join3 | :group_join => panic("only an update takes requests")
   })
 
   columns: List<Column<Int>> = [a, b, c, group.first, group.second]
@@ -46,16 +47,16 @@ fn outcome(updated: Updated, ask: fn(Entity, fn(Target, Entity))) -> (Int, List<
 }
 
 test "repeating removal requests changes no order and takes no memory, in any update" (
-  updated: Updated,
+  kind: Update,
   requests: List<Request>,
 ) {
   firsts = Set.of(requests)
-  once = outcome(updated, (visited, request) => {
+  once = outcome(kind, (visited, request) => {
     if visited != cast[0] { return }
     for (target, pick) in firsts { request(target, cast[pick]) }
   })
 
-  repeated = outcome(updated, (_, request) => {
+  repeated = outcome(kind, (_, request) => {
     for (target, pick) in requests { request(target, cast[pick]) }
     for (target, pick) in reverse requests { request(target, cast[pick]) }
   })
