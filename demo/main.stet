@@ -7,7 +7,8 @@ data Speed { per_turn: Int }
 const fire_start = 4
 const fire_end = 6
 
-type World {
+// This program chooses its own entity numbers, so it needs no World.
+type Road {
   names: Column<Text> = Column.new(),
   health: Column<Int> = Column.new(),
   asleep: Column<()> = Column.new(),
@@ -16,13 +17,13 @@ type World {
   motion: Group<Position, Speed> = Group.new(),
 }
 
-fn World.add_creature(edit self, entity: Entity, name: Str, per_turn: Int) {
+fn Road.add_creature(edit self, entity: Entity, name: Str, per_turn: Int) {
   @names.insert(entity, name)
   @health.insert(entity, 2)
   @motion.insert(entity, Position { x: 0 }, Speed { per_turn })
 }
 
-fn World.move_creatures(edit self) {
+fn Road.move_creatures(edit self) {
   @burning.clear()
   @motion.update(without(@asleep), (entity, edit position, speed, _) => {
     position.x += speed.per_turn
@@ -32,7 +33,7 @@ fn World.move_creatures(edit self) {
   })
 }
 
-fn World.burn_creatures(edit self) {
+fn Road.burn_creatures(edit self) {
   update(edit @health, having(@burning), (entity, edit health, edit removals) => {
     health -= 1
     if health == 0 {
@@ -42,7 +43,7 @@ fn World.burn_creatures(edit self) {
   })
 }
 
-fn World.print(self) {
+fn Road.print(self) {
   join3(@names, @motion.first, @health, (_, name, position, health) => {
     Console.print("{name} is at {position.x} with health {health}")
   })
@@ -53,18 +54,18 @@ fn World.print(self) {
 }
 
 fn main() {
-  var world = World {}
-  world.add_creature(1, "hare", per_turn: 5)
-  world.add_creature(2, "toad", per_turn: 2)
-  world.add_creature(3, "bear", per_turn: 3)
-  world.asleep.insert(3, ())
-  world.names.insert(4, "rock")
-  world.motion.insert_first(4, Position { x: 9 })
+  var road = Road {}
+  road.add_creature(1, "hare", per_turn: 5)
+  road.add_creature(2, "toad", per_turn: 2)
+  road.add_creature(3, "bear", per_turn: 3)
+  road.asleep.insert(3, ())
+  road.names.insert(4, "rock")
+  road.motion.insert_first(4, Position { x: 9 })
 
   for _ in 0..4 {
-    world.move_creatures()
-    world.burn_creatures()
+    road.move_creatures()
+    road.burn_creatures()
   }
 
-  world.print()
+  road.print()
 }

@@ -1,4 +1,5 @@
-// proved.stet proves this law. The test runs it on columns that have strays and several blocks.
+// Runs the laws join2_visits_only_matches and group_join_visits_only_matches, which proved.stet
+// proves, on columns that have strays and several blocks.
 import columns { Column, Entity, Group, having, join2 }
 import random
 
