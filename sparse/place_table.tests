@@ -60,7 +60,7 @@ test "a block's lookups agree with single ones" (seed: u32, wanted: Mask, is_wid
   var rng = random.new(seed)
   window = Window { start: each(0, 30), size: each(0, 1, 80) }
   slots = List.filled(bytes_for(window, is_wide), u8(0xff))
-  var places = PlaceTable { window, is_wide, slots, strays: Map(), patience: 0 }
+  var places = PlaceTable { window, is_wide, slots, strays: Map() }
   last_place = if is_wide { max_places - 1 } else { 0xfffe }
   for n in -20..130 {
     if rng.chance(0.5) {
@@ -113,12 +113,12 @@ type Meter {
 }
 
 fn Meter.add(edit self, entity: Entity) {
-  (patience, was_wide, slots) = (@places.patience, @places.is_wide, @places.slots.size)
+  (inserts, was_wide, slots) = (@places.waits.inserts, @places.is_wide, @places.slots.size)
   @entities.push(entity)
   @places.add_last(@entities)
 
   // add_last claims that only a rebuild does either of these.
-  if @places.patience != patience - 1 or @places.is_wide != was_wide {
+  if @places.waits.inserts != inserts + 1 or @places.is_wide != was_wide {
     @reindexed += @entities.size
     @filled += @places.slots.size
   } else {
@@ -129,9 +129,9 @@ fn Meter.add(edit self, entity: Entity) {
 fn Meter.remove(edit self, place: Size) {
   @places.unset(@entities.swap_remove(place))
   if place < @entities.size { @places.set(@entities[place], place) }
-  (doubts, window) = (@places.doubts, @places.window)
+  (removals, window) = (@places.waits.removals, @places.window)
   @places.note_removal(@entities)
-  if @places.doubts < doubts { @reviewed += @entities.size }
+  if @places.waits.removals < removals { @reviewed += @entities.size }
   if @places.window != window {
     @reindexed += @entities.size
     @filled += @places.slots.size

@@ -4,6 +4,12 @@ import random
 
 pub data Window { start: u32 = 0, size: u32 = 0 }
 
+// A window has at least this many spare slots past its entities, so that a small one has room too.
+const margin = 32
+
+// The most slots that a window is given for this many entities, however they're spread.
+pub spec fn max_slots_for(count: Size) -> Int { 64 + 1344 * count }
+
 // How many slots it's worth adding to a window to take in one more entity. A small column can
 // afford more, and needs them, since other columns' entities are often looked up in it.
 fn slots_per_entity(count: Size) -> Int {
@@ -20,7 +26,7 @@ pub fn window_around(entities: [u32]) -> Window {
   require not entities.is_empty()
 
   // Filling the window's slots takes time in proportion to the entities, however they're spread.
-  claim result.size <= 64 + 1344 * entities.size
+  claim result.size <= max_slots_for(entities.size)
 
   // The sample takes any one entity from each step. Always taking the first would see just one kind
   // of entity, in a column whose kinds were added in turn.
@@ -30,14 +36,20 @@ pub fn window_around(entities: [u32]) -> Window {
   sample.sort_by_int(entity => Int(entity))
   (low, high) = best_run(sample, slots_per_entity(entities.size) * step)
 
-  // The margins below add 5/16 to this, which makes the claim's 1,344.
+  // The margins below add 5/16 to this, which makes the 1,344 in max_slots_for.
   prove high - low <= 1024 * entities.size
 
   // The sample may have missed the run's ends. There's more room above, as numbers tend to rise.
   length = high - low
-  start = max(low - length / 16 - 32, 0)
-  end = min(high + length / 4 + 32, 1 << 32)
+  start = max(low - length / 16 - margin, 0)
+  end = min(high + length / 4 + margin, 1 << 32)
   Window { start: u32(start), size: u32(min(end - start, Int(u32.max_value()))) }
+}
+
+// Returns a size for a window that has to reach an offset. The room past it grows with the window,
+// so numbers that keep counting up seldom need another extension.
+pub fn size_to_reach(offset: Size) -> u32 {
+  u32(min(offset + offset / 16 + margin, Int(u32.max_value())))
 }
 
 // Returns the ends of the run of sorted numbers that gains the most, where each number in it gains
