@@ -17,6 +17,7 @@ part group_join
 part entities
 part world
 part destructions
+part lending
 part proofs/turns
 
 import ./sparse/block {

@@ -9,7 +9,7 @@ pub type Handle { serial: Int, number: Entity }
 Handle is Ordered
 
 // A world's entities. They're apart from its columns, so that a visitor can use them while its join
-// has the columns. They hold a Loan while with_destructions lends them.
+// has the columns. L is () in a world, and Loan while they're lent, for the reason in lending.stet.
 pub type Entities<L = ()> {
   // Each living entity's handle, to use in reading joins and in filters.
   pub readonly living: Column<Handle> = Column.new(),
@@ -88,11 +88,6 @@ fn Entities.free(edit self, handle: Handle) -> Entity? {
 // Ends every life, and starts the numbers again. The serials carry on, or a new entity would get an
 // old one's handle.
 fn Entities.free_all(edit self) { (@living, @freed) = (Column.new(), []) }
-
-fn Entities.with_loan<L, M>(take self, take loan: M) -> Entities<M> {
-  Entities { living, freed, next_serial, .. } = take self
-  Entities { living, freed, next_serial, loan }
-}
 
 // The numbers that have been freed and are still free, in the order that they were freed.
 internal spec fn Entities.free_numbers(self) -> [Entity] { @freed }

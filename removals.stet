@@ -91,10 +91,13 @@ fn Removals2.apply_to_group<A: Owned, B: Owned>(self, edit group: Group<A, B>) {
   }
 }
 
-// Whether these are the earlier requests, and then an entity if it wasn't among them.
+// The earlier requests, and then a new one if it wasn't among them. Destructions use this too.
+spec fn with_request<T: Equal + Copy>(earlier: [T], request: T) -> [T] {
+  if earlier.has(request) { earlier } else { earlier + [request] }
+}
+
 spec fn Removals.adds(self, before: Removals, entity: Entity) -> Bool {
-  earlier = before.requested
-  @requested == if earlier.has(entity) { earlier } else { earlier + [entity] }
+  @requested == with_request(before.requested, entity)
 }
 
 // Whether a column shows just these removals, and a value that was stored for one entity before

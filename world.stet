@@ -10,6 +10,8 @@ pub trait Columns: Owned edits {
   internal has_values(self) -> Bool { false }
 }
 
+// Here and for a group, remove_values is marked inline because the compiler wouldn't choose that.
+// As calls, they cost a world's simulation 2% more instructions.
 pub Column<T: Owned> is Columns {
   inline fn remove_values(edit self, entity: Entity) { _ = @remove(entity) }
   fn has_values(self) -> Bool { not @is_empty() }
@@ -56,7 +58,9 @@ every record of Clearable is Clearable {
 }
 
 pub type World<C: Columns> { pub columns: C, pub readonly entities: Entities }
-  // A program that called with_destructions would have to prove this of its own closure.
+  // No method revives a destroyed entity. In with_destructions that also depends on the caller's
+  // closure, so a claim there would give every importing program a proof to make. It's left out,
+  // and the type that it lends keeps the rule instead (see lending.stet).
   claim every method except [with_destructions] { @entities.remembers_deaths_of(old @entities) }
 
 // Makes a world with no entities, and panics if its columns have a value for one to inherit.
