@@ -10,6 +10,7 @@ part sieve
 part batch
 part walk
 part join
+part failure
 part removals
 part update
 part group

@@ -34,6 +34,19 @@ pub fn Group.unbind(take self) -> (Column<A>, Column<B>) {
   (first, second)
 }
 
+// Lends the two columns for any change, such as an update that joins one of them with other
+// columns. They're bound again afterward, even if the change fails, which takes time in proportion
+// to the smaller one.
+pub fn Group.edit_columns<A: Owned, B: Owned, E>(
+  edit self,
+  change: fn(edit Column<A>, edit Column<B>) fails E,
+) fails E {
+  var (first, second) = replace(edit self, Group.new()).unbind()
+  failure = failure_of(() => change(edit first, edit second))
+  self = Group.bind(first, second)
+  if take failure is some(e) { fail e }
+}
+
 // The front section: the entities that are in both columns.
 pub fn Group.entities(self) -> [Entity] {
   claim every entity: Entity {

@@ -39,19 +39,6 @@ pub fn Group.update<A: Owned, B: Owned, E>(
     and @second.lacks_just(walked.second, removals.second.requested)
 }
 
-// Lends the two columns for any change, such as an update that joins one of them with other
-// columns. They're bound again afterward, even if the change fails, which takes time in proportion
-// to the smaller one.
-pub fn Group.edit_columns<A: Owned, B: Owned, E>(
-  edit self,
-  change: fn(edit Column<A>, edit Column<B>) fails E,
-) fails E {
-  var (first, second) = replace(edit self, Group.new()).unbind()
-  failure = failure_of(() => change(edit first, edit second))
-  self = Group.bind(first, second)
-  if take failure is some(e) { fail e }
-}
-
 proof fn Group.pairs_share_places(self) {
   claim every entity: Entity {
     if @first.index.place_of(entity) is some(place) and place < @front_size {

@@ -79,9 +79,3 @@ pub fn update3<A: Owned, B: Owned, C: Owned, E>(
     and second.lacks_just(walked.1, removals.second.requested)
     and third.lacks_just(walked.2, removals.third.requested)
 }
-
-// Runs a caller's code and returns its failure, so that we can finish up before passing it on.
-fn failure_of<E>(work: fn() fails E) -> E? {
-  work() catch e { return some(e) }
-  none
-}
