@@ -22,7 +22,7 @@ part lending
 part proofs/turns
 
 import ./sparse/block {
-  Mask, Places, all_of, bits_below, block_at, block_size, each_in, each_in_dense,
+  Mask, Places, all_of, bits_below, block_at, block_size, each_in, each_in_block,
 }
 import ./sparse/place_table
 

@@ -1,5 +1,7 @@
 // Joins that read their columns. Each one walks its smallest required column, in that column's
-// order, and stops at the first visit that fails.
+// order, and stops at the first visit that fails. update.stet has those that edit, and
+// group_join.stet has a group's. They all hand values to the visitor, and leave the search to
+// walk.stet, which begins with a map of its loops.
 
 part of columns
 

@@ -1,3 +1,5 @@
+// Tests a block of the driver's entities against a filter, and answers with a mask.
+
 part of columns
 
 // A filter, made ready to test the blocks of one join's driver.

@@ -1,5 +1,6 @@
 // Joins that edit their columns. They visit the same entities as those in join.stet, and then make
-// the removals that were requested, even if a visit has failed.
+// the removals that were requested, even if a visit has failed. The three have the same shape, but
+// each number of columns needs a signature of its own.
 
 part of columns
 

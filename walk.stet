@@ -1,7 +1,26 @@
 // The loops behind every join. They find each match's places, and never touch the values.
 //
-// Each one tells its visitor the turn, which is the number of visits so far. Only proofs read that,
-// so it's compiled away. Its sum can't really wrap, but a guard on it would stay in the hot loops.
+// A join starts at one of two walks, and that chooses a loop. The driver is the column to walk.
+//
+//   each_in_front                for join, update and a group's joins, which need just one place
+//     each_in_front_by_filter    if the filter requires a smaller column, which drives each_match
+//     each_in_front_singly       if there's a filter, and the front is less than a block
+//     each_in_front_by_block     otherwise
+//   each_match                   for join2, join3, update2 and update3, which need several places
+//     each_match_singly          if the driver is less than a block
+//     each_match_by_block        otherwise
+//
+// The front has loops of its own for speed. Its places are just its positions, so it needs no
+// lookups and a simple visitor becomes vector code. Each loop is a separate function because that
+// keeps the proofs quick.
+//
+// driver.stet chooses each_match's driver, sieve.stet tests a block against a filter, and
+// batch.stet finds a block's places. matches.stet says what a walk has to visit, and
+// proofs/turns.stet has the lemmas that show that it does.
+//
+// Each loop tells its visitor the turn, which is the number of visits so far. Only proofs read
+// that, so it's compiled away. Its sum can't really wrap, but a guard on it would stay in the hot
+// loops.
 //
 // What a helper needs from its caller is a condition, `is_ready`. As a `proved require`, it would
 // make every program that imports the package prove all of this again, which takes minutes.
@@ -24,16 +43,16 @@ internal fn each_in_front<E>(
   proof matches_of_front(sets, front_size, filter)
   prove every place in 0..front_size { set.place_of(front[place]) == place }
   if filter.requires_fewer_than(front_size) {
-    each_match_in_front(sets, front_size, filter, visit)
+    each_in_front_by_filter(sets, front_size, filter, visit)
   } else if front_size < block_size and not filter.is_empty() {
-    each_allowed_singly(front, filter, visit)
+    each_in_front_singly(front, filter, visit)
   } else {
-    each_allowed(front, Sieve.new(filter, set, :joined(0), front_size), visit)
+    each_in_front_by_block(front, Sieve.new(filter, set, :joined(0), front_size), visit)
   }
 }
 
 // Walks the smaller column that the filter requires, and passes over the matches behind the front.
-inline fn each_match_in_front<E>(
+inline fn each_in_front_by_filter<E>(
   sets: [read EntitySet; 1],
   front_size: Size,
   filter: Filter,
@@ -57,7 +76,8 @@ inline fn each_match_in_front<E>(
   prove turn == matches.size
 }
 
-inline fn each_allowed_singly<E>(
+// Asks the filter about one entity at a time, since less than a block isn't worth a sieve.
+inline fn each_in_front_singly<E>(
   driver: [Entity],
   filter: Filter,
   visit: fn(Int, Entity, Size) fails E,
@@ -78,9 +98,12 @@ inline fn each_allowed_singly<E>(
   prove turn == matches.size
 }
 
-// Visits each of the driver's entities that the filter allows, with its place.
-simd fn each_allowed<E>(driver: [Entity], sieve: Sieve, visit: fn(Int, Entity, Size) fails E)
-    fails E {
+// Sieves the front a block at a time. With no filter, it's a plain loop.
+simd fn each_in_front_by_block<E>(
+  driver: [Entity],
+  sieve: Sieve,
+  visit: fn(Int, Entity, Size) fails E,
+) fails E {
   spec is_ready = sieve.is_for(driver)
   spec matches = matches_along([], sieve.filter, driver)
   if sieve.filter.is_empty() {
@@ -95,29 +118,17 @@ simd fn each_allowed<E>(driver: [Entity], sieve: Sieve, visit: fn(Int, Entity, S
 
     allowed = sieve.allowed_in(driver, start, edit scratch)
     proof if is_ready { end_of_block(allowed, [], sieve.filter, driver, start) }
-    if allowed.count_ones() >= block_size - 10 and start + block_size <= driver.size {
-      each_in_dense(allowed, k => {
-        invariant if is_ready {
-          turn == turn_at([], sieve.filter, driver, start) + bits_below(allowed, k)
-        }
+    is_full = start + block_size <= driver.size
+    each_in_block(allowed, is_full, k => {
+      invariant if is_ready {
+        turn == turn_at([], sieve.filter, driver, start) + bits_below(allowed, k)
+      }
 
-        proof if is_ready { turn_of_bit(allowed, [], sieve.filter, driver, start, k) }
-        prove if is_ready { matches.get(turn) == driver[start + k] }
-        visit(turn, driver[start + k], start + k)
-        turn +%= 1
-      })
-    } else {
-      each_in(allowed, k => {
-        invariant if is_ready {
-          turn == turn_at([], sieve.filter, driver, start) + bits_below(allowed, k)
-        }
-
-        proof if is_ready { turn_of_bit(allowed, [], sieve.filter, driver, start, k) }
-        prove if is_ready { matches.get(turn) == driver[start + k] }
-        visit(turn, driver[start + k], start + k)
-        turn +%= 1
-      })
-    }
+      proof if is_ready { turn_of_bit(allowed, [], sieve.filter, driver, start, k) }
+      prove if is_ready { matches.get(turn) == driver[start + k] }
+      visit(turn, driver[start + k], start + k)
+      turn +%= 1
+    })
   }
 
   prove if is_ready { turn == matches.size }
@@ -134,7 +145,6 @@ internal fn each_match<n, E>(
   (driver, role) = choose_driver(sets, filter)
   prove matches_of(sets, filter) == matches_along(sets, filter, driver.entities)
 
-  // Less than a block isn't worth setting up for.
   if driver.entities.size < block_size {
     each_match_singly(sets, filter, driver.entities, role, visit)
   } else {
@@ -143,6 +153,7 @@ internal fn each_match<n, E>(
   }
 }
 
+// Looks up one entity at a time, since less than a block isn't worth a sieve and a batch.
 inline fn each_match_singly<n, E>(
   sets: [read EntitySet; n],
   filter: Filter,
@@ -172,6 +183,7 @@ inline fn each_match_singly<n, E>(
   prove if is_ready { turn == matches.size }
 }
 
+// Looks up a batch of blocks, and then visits their matches.
 inline fn each_match_by_block<n, E>(
   sets: [read EntitySet; n],
   sieve: Sieve,

@@ -44,9 +44,21 @@ pub inline fn each_in<E>(mask: Mask, visit: fn(Int) fails E) fails E {
   }
 }
 
+// With more positions than this left out, each_in_dense's branches are likely to cost too much.
+const max_dense_gaps = 10
+
+// Like each_in, by whichever loop suits the mask. Only a full block can take the dense one.
+pub inline fn each_in_block<E>(mask: Mask, is_full: Bool, visit: fn(Int) fails E) fails E {
+  if mask.count_ones() >= block_size - max_dense_gaps and is_full {
+    each_in_dense(mask, visit)
+  } else {
+    each_in(mask, visit)
+  }
+}
+
 // Like each_in, for a full block. In this form a simple visitor becomes vector code. Any other pays
 // for a mispredicted branch at each position that's left out, so it's for masks that leave out few.
-pub inline fn each_in_dense<E>(mask: Mask, visit: fn(Int) fails E) fails E {
+inline fn each_in_dense<E>(mask: Mask, visit: fn(Int) fails E) fails E {
   for half in 0..2 {
     bits = u32.wrap(mask >> (32 * half))
     for k in 0..32 {
