@@ -1,5 +1,5 @@
-// Runs the laws join2_visits_only_matches and group_join_visits_only_matches, which proved.stet
-// proves, on columns that have strays and several blocks.
+// Runs the laws join2_visits_only_matches and group_join_visits_only_matches, from
+// laws/visits.stet, on columns that have strays and several blocks.
 import columns { Column, Entity, Group, having, join2 }
 import random
 
