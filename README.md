@@ -183,7 +183,7 @@ bench/simulation.stet is a whole simulation with eight columns. Each frame runs 
 All these times are from a machine with AVX-512.
 
 ## What's proved, and what's tested
-Everything here is proved for calls that return or fail. Nothing proves that a call doesn't panic, and bounds that the compiler doesn't prove are checked at run time. Each proof is checked for a few types of value, such as Int and F32, and for the visitors that this project passes. The laws about visitors are in proved.stet, and matches.stet says what a join has to visit.
+Everything here is proved for calls that return or fail. Nothing proves that a call doesn't panic, and bounds that the compiler doesn't prove are checked at run time. Each proof is checked for a few types of value, such as Int and F32, and for the visitors that this project passes. The laws about visitors are in laws/, and matches.stet says what a join has to visit.
 
 **Columns and groups**
 - A column has no holes. `entities()` has each of its entities once, and `values()` has their values in the same order.
@@ -219,7 +219,7 @@ Those proofs hold for columns of any size, with any entity numbers. They leave a
 - A removal that leaves n values only considers a rebuild if there have been n / 16 removals since that was last done.
 - An insert never grows the index past 1,344 slots for each value, and 65 more.
 
-It's only tested that inserts and removals take constant time on average, by counting the work that rebuilds do. test/unload.sh times updates after a level is unloaded, and removals that keep changing which of two ranges is larger. No other test or proof measures time.
+It's only tested that inserts and removals take constant time on average, by counting the work that rebuilds do. tests/programs/unload.stet times updates after a level is unloaded, and removals that keep changing which of two ranges is larger. No other test or proof measures time.
 
 **Only tested,** mostly against Maps and a plain version that also fixes every order
 - All eight joins from end to end, with visitors that edit, remove and fail, on columns from a few entities to over 65,535.
@@ -228,6 +228,6 @@ It's only tested that inserts and removals take constant time on average, by cou
 - That a world allocates nothing more while the same number of entities come and go.
 - That the index's range covers the largest run of entities, whatever cycle they were added in, follows numbers that count up, and moves to the next level's when the last is unloaded.
 
-Plain tests run vector code a lane at a time. So test/vectors.sh runs the join tests again on real instructions, and test/simulation.sh checks the built simulation, with up to a million entities. test/churn.sh reuses one number 20 million times, test/levels.sh empties worlds of a million entities under a limit on memory, test/requests.sh repeats 400 million removal requests under another, and test/misuse.sh checks what the compiler refuses to do to a world.
+Plain tests run vector code a lane at a time. So test/vectors.sh runs the join tests again on real instructions, and test/simulation.sh checks the built simulation, with up to a million entities. tests/programs/churn.stet reuses one number 20 million times, tests/programs/levels.stet empties worlds of a million entities under a limit on memory, tests/programs/requests.stet repeats 400 million removal requests under another, and test/misuse.sh checks what the compiler refuses to do to a world.
 
 A program that imports the package proves a few of its claims again, for its own types. test/importer.sh checks that with the examples above.

@@ -1,15 +1,8 @@
 #!/bin/sh
 # A program that imports the package proves some of its claims again, and doesn't get its saved
 # proofs. This checks that the README's examples still prove there, and print what they say.
-set -eu
-package=$PWD
-folder=$(mktemp -d)
-trap 'rm -rf "$folder"' EXIT
-
-cd "$folder"
-stet new . tool empty
-stet add "$package" sim/columns
-rm -f src/main.tests
+. test/shared/setup.sh
+enter_importer
 
 expect_example() {
   awk -v wanted="$1" '/^```/ { inside = /stet/ && ++seen == wanted; next } inside' \

@@ -1,14 +1,7 @@
 #!/bin/sh
 # Some of a world's rules are kept by the compiler. This checks that it refuses to break each one.
-set -eu
-package=$PWD
-folder=$(mktemp -d)
-trap 'rm -rf "$folder"' EXIT
-
-cd "$folder"
-stet new . tool empty
-stet add "$package" sim/columns
-rm -f src/main.tests
+. test/shared/setup.sh
+enter_importer
 
 refuses() {
   cat > src/main.stet <<END

@@ -1,9 +1,7 @@
 #!/bin/sh
 # Tests run vector code a lane at a time, so this runs the real instructions, on large worlds. The
 # summaries come from the package's first version. 100,000 entities need slots of four bytes.
-set -eu
-folder=$(mktemp -d)
-trap 'rm -rf "$folder"' EXIT
+. test/shared/setup.sh
 
 expect() {
   actual=$("$folder/simulation" "$1" "$2" "$3")

@@ -1,4 +1,5 @@
-// The columns of the worlds that the tests make.
+// The columns of the worlds that the tests make. They aren't in helpers.tests because the programs
+// in programs/ use them too, and can't import that.
 import columns { Column, Entity, Group }
 
 pub data Properties {

@@ -1,15 +1,10 @@
 // Plays levels of a million entities, and then 100,000 small ones, emptying the world after each.
 // It fails if the numbers don't start again, or if emptied worlds hold on to memory.
-import columns { Column, Group, World }
+import columns { World }
 import tasks
+import ../properties { Properties }
 
 const megabyte = 1_000_000
-
-data Properties {
-  health: Column<Int> = Column.new(),
-  frozen: Column<()> = Column.new(),
-  motion: Group<Int, Int> = Group.new(),
-}
 
 data WrongNumber { got: Int, expected: Int }
 data WrongCount { got: Int, expected: Int }
@@ -18,9 +13,7 @@ fn play_level(edit world: World<Properties>, size: Size) {
   for expected in 0..size {
     (number, _) = world.create()
     if number != expected { fail WrongNumber { got: number, expected } }
-    world.columns.health.insert(number, 1)
-    world.columns.frozen.insert(number, ())
-    world.columns.motion.insert(number, 2, 3)
+    world.columns.give_all(number)
   }
 
   count = world.clear()
